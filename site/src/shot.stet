@@ -1,0 +1,84 @@
+// Everything that decides a picture, and what can be said about that picture.
+import ./optics { BlurLimit, Distance, Lens, Zone }
+import ./outline
+import ./scene { Thing }
+
+pub table Sensor | label: Str   | width: Int {
+  half           | "Half size"  | 18
+  crop           | "APS-C"      | 24
+  full           | "Full frame" | 36
+}
+
+// How far each thing is from the lens. This is all that the camera's position decides.
+pub data Viewpoint { flower: Distance, subject: Distance, tree: Distance }
+  where flower < subject and subject < tree
+
+pub data Shot { lens: Lens, viewpoint: Viewpoint, sensor: Sensor = :full, limit: BlurLimit = 30 }
+
+pub fn Viewpoint.distance(self, thing: Thing) -> Distance {
+  match thing {
+    :flower => @flower
+    :subject => @subject
+    :tree => @tree
+  }
+}
+
+// A picture of Mabel in focus, with everything in its usual place.
+pub fn portrait(focal_length: Int, f_number: Int, distance: Int) -> Shot {
+  Shot {
+    lens: Lens { focal_length, f_number, focus: distance },
+    viewpoint: Viewpoint { flower: distance - 700, subject: distance, tree: distance + 6000 },
+  }
+}
+
+pub fn Shot.distance(self, thing: Thing) -> Distance { @viewpoint.distance(thing) }
+
+pub fn Shot.blur(self, thing: Thing) -> Int { @lens.blur(@distance(thing)) }
+
+pub fn Shot.is_sharp(self, thing: Thing) -> Bool { @lens.is_sharp(@distance(thing), @limit) }
+
+// The word that the page puts beside a thing.
+pub fn Shot.label(self, thing: Thing) -> Text {
+  claim (result == "sharp") == optics.lands_within(@lens, @distance(thing), @limit)
+
+  // The reader never sees a word that the number beside it contradicts, and what she has focused
+  // on is never called blurred.
+  claim (result == "sharp") == (@blur(thing) <= @limit)
+  claim if @distance(thing) == @lens.focus { result == "sharp" }
+
+  if @is_sharp(thing) { "sharp" } else { "blurred" }
+}
+
+pub fn Shot.sharp_zone(self) -> Zone { @lens.sharp_zone(@limit) }
+
+// How many millimeters the picture takes in from side to side, where a thing stands.
+pub fn Shot.field_width(self, thing: Thing) -> F64 {
+  F64(@sensor.width) / @lens.magnification(@distance(thing))
+}
+
+// Whether two things overlap in the image, before it's blurred or cut to the sensor's size.
+pub fn Shot.overlaps(self, a: Thing, b: Thing) -> Bool {
+  claim result == any one in a.outline() {
+    any other in b.outline() {
+      outline.images_overlap(@lens, one, @distance(a), other, @distance(b))
+    }
+  }
+
+  prove every one in a.outline() {
+    every other in b.outline() {
+      outline.images_overlap(@lens, one, @distance(a), other, @distance(b))
+        == outline.meet_when_scaled(one, @distance(b), other, @distance(a))
+    }
+  } by {
+    outline.no_lens_changes_an_overlap(@lens, one, @distance(a), other, @distance(b))
+  }
+
+  a.outline().any(
+    one => b.outline().any(other => outline.are_in_line(one, @distance(a), other, @distance(b)))
+  )
+}
+
+pub proof fn only_the_viewpoint_decides_overlaps(one: Shot, other: Shot, a: Thing, b: Thing) {
+  require one.viewpoint == other.viewpoint
+  claim one.overlaps(a, b) == other.overlaps(a, b)
+}
