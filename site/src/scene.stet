@@ -35,7 +35,7 @@ pub fn Bloom.petals(self) -> List<Shape> {
   petal_directions.map(((right, up)) => disc(@x + right * size / 100, @y + up * size / 100, size))
 }
 
-const stalk: List<Shape> = [
+pub const stalk: List<Shape> = [
   box(-237, 0, -227, 1650, 5),
   disc(-220, 1590, 13),  // Three buds
   disc(-241, 1622, 10),

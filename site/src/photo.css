@@ -1,0 +1,2 @@
+.photo { display: block; width: 100%; background: #383258; border-radius: var(--radius); isolation: isolate }
+.lights { mix-blend-mode: screen }
