@@ -1,5 +1,27 @@
 @import "stet/look";
 
-@palette { color: #e9b96e; gray: cool }
+@palette { color: #f0d9a8; gray: cool }
 
+:root {
+  --font-heading: "Iowan Old Style", "Palatino Linotype", Palatino, Georgia, "Liberation Serif", serif;
+  --radius: 8px;
+  --night: #11121f;
+  --panel: #1b1d31;
+  --line: #353955;
+  --sharp: #a5e8a9;
+  --handle: #f0d9a8;
+}
+
+/* Each thing keeps its color in every drawing. */
+.thing-flower { --thing: #ff8fc0 }
+.thing-subject { --thing: #52d6de }
+.thing-tree { --thing: #ffb84d }
+
+html, body { background: var(--night) }
+main { max-width: 100rem; margin: 0 auto; padding: 0 clamp(0.75rem, 2vw, 2rem) 3rem; background: none }
+figure { margin: 0 }
+figcaption { margin-top: 0.25rem; color: var(--muted-foreground); font-size: 0.75rem; line-height: 1.3 }
+h1, h2, h3 { font-weight: 500; letter-spacing: -0.01em }
+
+/* The paintings can't be `display: none`, or their gradients and clips would stop working. */
 .artwork { position: absolute; width: 0; height: 0 }

@@ -1,11 +1,29 @@
 import ./artwork { Artwork }
-import ./bench
+import ./camera
+import ./controls { Controls }
 import ./photo { Photo }
+import ./readouts { Readouts }
+import ./words
 
 view Page() {
   <main class="dark">
     <Artwork/>
-    <h1>"What Stays in Focus"</h1>
-    <Photo shot={bench.first_shot} number={0}/>
+    <div class="spread">
+      <header>
+        <h1>"What Stays in Focus"</h1>
+      </header>
+      <Workbench/>
+    </div>
   </main>
+}
+
+view Workbench() {
+  <section class="workbench" aria-label="Your camera">
+    <figure class="picture" id="picture" tabindex="-1">
+      <Photo shot={camera.current} number={0}/>
+      <figcaption>"From here, {words.overlaps(camera.current)}."</figcaption>
+    </figure>
+    <Readouts/>
+    <Controls/>
+  </section>
 }

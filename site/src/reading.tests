@@ -12,3 +12,9 @@ pub fn numbers(tab: BrowserTab, selector: Str, attribute: Str) -> List<F64> {
   spaced = text.replace("(", " ").replace(")", " ").replace(",", " ")
   spaced.words().list().filter_map(word => word.to_float())
 }
+
+// What the six sliders say: focus, opening, limit, distance, focal length and sensor.
+pub fn settings(tab: BrowserTab) -> Text { tab.texts(css(".slider b")).join(" | ") }
+
+// The labels of the tree, Mabel and the hollyhock.
+pub fn labels(tab: BrowserTab) -> Text { tab.texts(css(".readout .label")).join(" ") }

@@ -1,0 +1,36 @@
+/* On a narrow screen everything is in one column, and the picture stays at the top. */
+.spread { display: grid; grid-template-columns: minmax(0, 44rem); justify-content: center; gap: 0.8rem }
+.workbench { display: contents }
+header { padding-top: 1.8rem }
+h1 { margin: 0 0 1rem; font-size: clamp(2.4rem, 4vw, 3.3rem); line-height: 1 }
+
+@media (width < 62rem) {
+  .picture { grid-row: 2; z-index: 1; padding: 0.3rem max(0px, 50% - max(24vh, 9rem)); background: var(--night) }
+}
+
+@media (width < 62rem) and (height >= 35rem) {
+  .picture { position: sticky; top: 0 }
+}
+
+/* On a wide one the essay scrolls past the workbench, which is sized to fit the window's height. */
+@media (width >= 62rem) {
+  .spread {
+    grid-template-columns: minmax(18rem, 26rem) min(70%, max(38rem, (100vh - 19rem) * 1.75));
+    gap: 0 2.2rem;
+  }
+
+  .workbench {
+    position: sticky;
+    top: 0;
+    display: grid;
+    grid-area: 1 / 2 / span 2;
+    grid-template-columns: repeat(2, minmax(0, 1fr));
+    align-self: start;
+    gap: 0.55rem 0.6rem;
+    max-height: 100vh;
+    padding: 1rem 0.25rem 0.4rem;
+    overflow-y: auto;
+  }
+
+  .workbench > :global(:nth-child(n + 3)) { grid-column: 1 / -1 }
+}

@@ -1,0 +1,59 @@
+import test_tabs { css, open_tab }
+import ./reading { labels, number, settings }
+
+with test_tabs
+
+const same_size = "Keep Mabel the same size as I walk"
+
+// A slider's value is the number of its notch, counting from 0.
+test "moving the focus changes which thing is sharp" {
+  tab = open_tab("/")
+  expect tab.texts(css(".readout")) == [
+    "Tree blurred 1,150 µm circle, 9 m away",
+    "Mabel sharp 0 µm circle, 3 m away",
+    "Hollyhock blurred 525 µm circle, 2.3 m away",
+  ]
+  tab.type("Focus", "86")
+  expect settings(tab) == "9 m | f/2 | 30 µm | 3 m | 100 mm | Full frame"
+  expect labels(tab) == "sharp blurred blurred"
+}
+
+test "a label turns just as the limit reaches the circle's width" {
+  tab = open_tab("/")
+  tab.type("Opening", "24")
+  expect tab.texts(css(".readout.thing-flower small")) == ["48 µm circle, 2.3 m away"]
+  tab.type("Blur limit", "42")
+  expect settings(tab) == "3 m | f/22 | 47 µm | 3 m | 100 mm | Full frame"
+  expect labels(tab) == "blurred sharp blurred"
+  expect number(tab, ".thing-flower .disc", "r") > number(tab, ".thing-flower .ring", "r")
+  tab.type("Blur limit", "43")
+  expect labels(tab) == "blurred sharp sharp" and tab.count(css(".readout .sharp")) == 2
+  expect number(tab, ".thing-flower .disc", "r") == number(tab, ".thing-flower .ring", "r")
+}
+
+test "zooming leaves the overlaps alone, and walking changes them" {
+  tab = open_tab("/")
+  for notch in ["0", "40", "176"] {
+    tab.type("Focal length", notch)
+    expect tab.is_visible("From here, the hollyhock overlaps Mabel, and Mabel overlaps the tree.")
+  }
+
+  tab.type("Distance to Mabel", "4")
+  expect settings(tab) == "1.5 m | f/2 | 30 µm | 1.5 m | 200 mm | Full frame"
+  expect tab.is_visible("From here, Mabel overlaps the tree.")
+}
+
+test "the switch ties the lens to the walk, until the focus is moved or the camera is reset" {
+  tab = open_tab("/")
+  tab.click(same_size)
+  tab.type("Focal length", "163")  // The notches now start at 37 mm, just short of the hollyhock.
+  expect settings(tab) == "6 m | f/2 | 30 µm | 6 m | 200 mm | Full frame"
+  expect tab.value("Distance to Mabel") == "163"
+  tab.type("Focus", "0")
+  expect not tab.is_checked(same_size)
+  tab.click(same_size)
+  expect labels(tab) == "blurred sharp blurred"
+  tab.click("Reset the camera")
+  expect settings(tab) == "3 m | f/2 | 30 µm | 3 m | 100 mm | Full frame"
+  expect not tab.is_checked(same_size)
+}
