@@ -25,3 +25,8 @@ h1, h2, h3 { font-weight: 500; letter-spacing: -0.01em }
 
 /* The paintings can't be `display: none`, or their gradients and clips would stop working. */
 .artwork { position: absolute; width: 0; height: 0 }
+
+/* What the drawings have in common. */
+.drawing { display: block; width: 100%; background: var(--panel); border-radius: var(--radius); user-select: none }
+:where(.drawing) text { fill: #aeb2cc; font-size: 12px; text-anchor: middle }
+.focus-line { stroke: var(--handle); stroke-dasharray: 4 4 }

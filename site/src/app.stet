@@ -2,6 +2,7 @@ import ./artwork { Artwork }
 import ./camera
 import ./controls { Controls }
 import ./photo { Photo }
+import ./ray_diagram { RayDiagram }
 import ./readouts { Readouts }
 import ./words
 
@@ -19,6 +20,12 @@ view Page() {
 
 view Workbench() {
   <section class="workbench" aria-label="Your camera">
+    <figure>
+      <RayDiagram/>
+      <figcaption>
+        "Drag the lens, its opening or a subject. The blur is drawn enlarged."
+      </figcaption>
+    </figure>
     <figure class="picture" id="picture" tabindex="-1">
       <Photo shot={camera.current} number={0}/>
       <figcaption>"From here, {words.overlaps(camera.current)}."</figcaption>

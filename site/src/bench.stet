@@ -1,5 +1,6 @@
 // The camera that the reader handles: where it stands in the garden, and what each control does.
 import ./optics { BlurLimit, Distance, FNumber, FocalLength, closest, farthest }
+import ./scene { Thing }
 import ./shot { Sensor, Shot, Viewpoint }
 
 pub table Control | label: Str {
@@ -12,6 +13,12 @@ pub table Control | label: Str {
   flower          | "Hollyhock"
   subject         | "Mabel"
   tree            | "Tree"
+}
+
+pub table mover(thing: Thing) -> Control {
+  :flower  => :flower
+  :subject => :subject
+  :tree    => :tree
 }
 
 // A focal length and a distance. Any other pair in the same proportion shows Mabel at the same

@@ -1,0 +1,81 @@
+// The parts of a drawing that can be dragged, or moved with the arrow keys.
+import ./bench { Control }
+import ./camera
+import ./notches
+import ./rays { Point }
+
+// A drag that's under way. It's measured from its start, so a handle doesn't jump when it's taken
+// by its edge, or drift after it has been pushed against a limit.
+data Grip { control: Control, pointer: Int, handle_start: Point, pointer_start: Point }
+
+var grip: Grip? = none
+
+// The control that this pointer holds, and where it has been dragged to in a drawing of this width.
+pub fn dragged(event: PointerEvent, width: F64) -> (Control, Point)? {
+  held = try @grip
+  if held.pointer != event.id { return none }
+  scale = width / event.width
+  x = held.handle_start.x + (event.client_x - held.pointer_start.x) * scale
+  y = held.handle_start.y + (event.client_y - held.pointer_start.y) * scale
+  (held.control, Point { x, y })
+}
+
+fn take_hold(event: PointerEvent, control: Control, handle_start: Point) {
+  if event.button != 0 { return }
+  pointer_start = Point { x: event.client_x, y: event.client_y }
+  @grip = Grip { control, pointer: event.id, handle_start, pointer_start }
+}
+
+fn let_go(event: PointerEvent) {
+  if @grip?.pointer == event.id { @grip = none }
+}
+
+// Left and Right move a handle that way on the screen, where most values grow toward the left.
+fn press(event: KeyEvent, control: Control) {
+  if event.alt or event.ctrl or event.meta { return }
+  grows_rightward = control is :walk | :opening
+  is_upward = match event.key {
+    "ArrowUp" => true
+    "ArrowDown" => false
+    "ArrowRight" => grows_rightward
+    "ArrowLeft" => not grows_rightward
+    else => return
+  }
+
+  event.prevent_default()
+  camera.turn(control, notches.next(camera.setup, control, is_upward) else return)
+}
+
+// Its children are drawn with their origin at `x` and `y`.
+pub view Handle(control: Control, label: Str, x: F64, y: F64, children: view()) {
+  live values = notches.all(camera.setup, control)
+
+  <g
+    class="handle handle-{control.name}"
+    transform="translate({x} {y})"
+    role="slider"
+    tabindex="0"
+    aria-label={label}
+    aria-valuemin={@values.first()}
+    aria-valuemax={@values.last()}
+    aria-valuenow={camera.setup.value(control)}
+    aria-valuetext={camera.reading(control)}
+    on.keydown={press(event, control)}
+    on.pointerdown={take_hold(event, control, Point { x, y })}
+    on.pointermove={}
+    on.pointerup={let_go(event)}
+    on.pointercancel={let_go(event)}
+  >
+    children()
+  </g>
+}
+
+// A tab with an arrow at each end, which shows that something can be dragged.
+pub view Knob(y: F64, text: Str = "", half_width: F64 = 14.0, is_upright: Bool = false) {
+  <g class="knob" transform="translate(0 {y}) rotate({if is_upright { 90 } else { 0 }})">
+    <rect class="reach" x={-half_width - 8.0} y="-18" width={2.0 * half_width + 16.0} height="36"/>
+    <rect x={-half_width} y="-9" width={2.0 * half_width} height="18" rx="9"/>
+    <path d="M{9.0 - half_width} -3.5l-3.5 3.5l3.5 3.5M{half_width - 9.0} -3.5l3.5 3.5l-3.5 3.5"/>
+    <text y="4">{text}</text>
+  </g>
+}

@@ -1,0 +1,63 @@
+import test_tabs { css, open_tab }
+import ./reading { labels, number, numbers, settings }
+
+with test_tabs
+
+test "each cone's edge runs straight from the rim through its crossing to the sensor" {
+  tab = open_tab("/")
+  expect number(tab, ".thing-tree .crossing", "cx") < 375.0
+  expect number(tab, ".thing-subject .crossing", "cx") == 385.0
+  expect number(tab, ".thing-flower .crossing", "cx") > 395.0
+  for name in ["tree", "subject", "flower"] {
+    [_, _, rim_x, rim_y, end_x, end_y, ..] =
+      numbers(tab, ".cone.thing-{name} polygon", "points") else panic("too few corners")
+    along = (number(tab, ".thing-{name} .crossing", "cx") - rim_x) / (end_x - rim_x)
+    expect number(tab, ".thing-{name} .crossing", "cy")
+      .is_near(rim_y + (end_y - rim_y) * along, 1e-6)
+  }
+}
+
+test "the opening, the lens and the subject can each be dragged" {
+  tab = open_tab("/")
+
+  // Half the drawn radius is a quarter of the opening.
+  reading.drag(tab, "#rays", (255.0, 215.0), (255.0, 188.5))
+  reading.drag(tab, "#rays", (270.0, 18.0), (100.0, 18.0))
+  expect settings(tab) == "3 m | f/8 | 30 µm | 3 m | 200 mm | Full frame"
+  expect tab.is_visible("f/8 opening, 25 mm wide")
+  reading.drag(tab, "#rays", (73.0, 146.0), (300.0, 146.0))
+  expect settings(tab) == "3 m | f/8 | 30 µm | 2.4 m | 200 mm | Full frame"
+  expect labels(tab) == "blurred blurred blurred"
+}
+
+test "a handle stays put once it's let go, or the touch is interrupted" {
+  tab = open_tab("/")
+  reading.drag(tab, "#rays", (255.0, 18.0), (255.0, 18.0))
+  tab.point_at(css("#rays"), 220.0, 18.0)
+  tab.finger_down(css("#rays"), 255.0, 215.0)
+  tab.finger_move(css("#rays"), 255.0, 188.5)
+  tab.cancel_touch()
+  tab.finger_down(css("#rays"), 330.0, 250.0)
+  tab.finger_move(css("#rays"), 300.0, 252.0)
+  tab.finger_up()
+  expect settings(tab) == "3 m | f/8 | 30 µm | 3 m | 100 mm | Full frame"
+}
+
+test "a second finger elsewhere neither moves a handle nor drops it" {
+  tab = open_tab("/")
+  tab.finger_down(css("#rays"), 255.0, 18.0)
+  tab.finger_down(css("#rays"), 330.0, 250.0, finger: 2)
+  tab.finger_move(css("#rays"), 300.0, 250.0, finger: 2)
+  tab.finger_up(finger: 2)
+  expect tab.attribute("The lens", "aria-valuenow") == "100"
+  tab.finger_move(css("#rays"), 100.0, 18.0)
+  expect tab.attribute("The lens", "aria-valuenow") == "200"
+}
+
+test "the arrow keys move a handle the way that they point" {
+  tab = open_tab("/")
+  tab.press_in("The lens", "left")
+  tab.press_in("The opening's blades", "up")
+  tab.press_in("Light from Mabel", "right")
+  expect settings(tab) == "3 m | f/2.2 | 30 µm | 2.9 m | 101 mm | Full frame"
+}
