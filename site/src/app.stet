@@ -1,6 +1,7 @@
 import ./artwork { Artwork }
 import ./camera
 import ./controls { Controls }
+import ./garden { Garden }
 import ./photo { Photo }
 import ./ray_diagram { RayDiagram }
 import ./readouts { Readouts }
@@ -31,6 +32,7 @@ view Workbench() {
       <figcaption>"From here, {words.overlaps(camera.current)}."</figcaption>
     </figure>
     <Readouts/>
+    <Garden/>
     <Controls/>
   </section>
 }

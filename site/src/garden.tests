@@ -1,0 +1,44 @@
+import test_tabs { css, open_tab }
+import ./reading { labels, number, numbers, settings }
+
+with test_tabs
+
+// A meter is 56 units. At first the tree is at 128, Mabel at 464 and the camera at 632.
+test "the green band covers the sharp distances, and the wedge what the picture takes in" {
+  tab = open_tab("/")
+  expect tab.has_text(
+    css("#zone"),
+    "Sharp from 2.949 m to 3.053 m, so the depth of field is 10.4 cm.",
+  )
+  expect number(tab, ".zone", "x").is_near(632.0 - 3.053 * 56.0, 1e-6)
+  expect number(tab, ".zone", "width").is_near(0.104 * 56.0, 1e-6)
+  wedge = numbers(tab, ".view", "points")
+  expect ((wedge[5] - wedge[3]) / wedge[0]).is_near(24.0 * 29.0 / 3000.0, 1e-6)
+
+  tab.type("Focal length", "0")
+  tab.type("Opening", "24")
+  expect tab.has_text(
+    css("#zone"),
+    "Sharp from 0.681 m to the horizon, so the depth of field is endless.",
+  )
+  expect number(tab, ".zone", "x") == 0.0 and labels(tab) == "sharp sharp sharp"
+}
+
+test "the focus can be dragged to the tree, and the tree dragged out of it" {
+  tab = open_tab("/")
+  reading.drag(tab, "#garden", (464.0, 16.0), (128.0, 16.0))
+  expect labels(tab) == "sharp blurred blurred"
+  reading.drag(tab, "#garden", (128.0, 150.0), (240.0, 150.0))
+  expect tab.texts(css(".readout.thing-tree")) == ["Tree blurred 161 µm circle, 7 m away"]
+}
+
+test "the photographer walks while the garden stays still, and stops at its ends" {
+  tab = open_tab("/")
+  tab.point_at(css("#garden"), 650.0, 150.0)
+  tab.pointer_down()
+  for (x, distance) in [(899.0, "7 m"), (100.0, "1.1 m"), (762.0, "5 m")] {
+    tab.point_at(css("#garden"), x, 150.0)
+    expect settings(tab) == "{distance} | f/2 | 30 µm | {distance} | 100 mm | Full frame"
+    expect numbers(tab, "#garden .handle-subject", "transform")[0].is_near(464.0, 1e-6)
+  }
+}
