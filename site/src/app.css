@@ -2,6 +2,7 @@
 .spread { display: grid; grid-template-columns: minmax(0, 44rem); justify-content: center; gap: 0.8rem }
 .workbench { display: contents }
 header { padding-top: 1.8rem }
+header p { margin: 0; font: italic 1.15rem/1.45 var(--font-heading); color: var(--handle) }
 h1 { margin: 0 0 1rem; font-size: clamp(2.4rem, 4vw, 3.3rem); line-height: 1 }
 
 @media (width < 62rem) {

@@ -1,6 +1,7 @@
 import ./artwork { Artwork }
 import ./camera
 import ./controls { Controls }
+import ./essay { Essay }
 import ./garden { Garden }
 import ./photo { Photo }
 import ./ray_diagram { RayDiagram }
@@ -13,8 +14,14 @@ view Page() {
     <div class="spread">
       <header>
         <h1>"What Stays in Focus"</h1>
+        <p>
+          "Half of the camera club swears that long lenses blur the background more. "
+          "The other half says that it's an illusion. "
+          "So Mabel, the treasurer, has agreed to stand in the garden until you've settled it."
+        </p>
       </header>
       <Workbench/>
+      <Essay/>
     </div>
   </main>
 }

@@ -9,15 +9,58 @@ pub live current = @setup.shot
 
 // Turns a control to the notch that's nearest to `wanted`.
 pub fn turn(control: Control, wanted: Int) {
+  glide.stop()
   notch = notches.nearest(notches.all(@setup, control), wanted) else return
   set(control, notch)
 }
 
 fn set(control: Control, value: Int) { @setup = @setup.adjusted(control, value) else return }
 
-pub fn keep_framing(is_kept: Bool) { @setup.keep_framing(is_kept) }
+pub fn keep_framing(is_kept: Bool) {
+  glide.stop()
+  @setup.keep_framing(is_kept)
+}
 
-pub fn load(shot: Shot) { @setup = Bench(shot) }
+pub fn load(shot: Shot) {
+  glide.stop()
+  @setup = Bench(shot)
+}
+
+// Turns a control smoothly. Any other change stops it, so it never fights the reader's hand.
+pub action glide(control: Control, target: Int, time: Duration = 900ms) {
+  restart if running
+
+  if not Window.matches_media("(prefers-reduced-motion: reduce)") {
+    from = F64(@setup.value(control))
+    started = await Window.next_frame()
+    loop {
+      progress = (await Window.next_frame() - started) / F64(time.ms())
+      if progress >= 1.0 { break }
+      eased = progress * progress * (3.0 - 2.0 * progress)
+      set(control, (from * (F64(target) / from).pow(eased)).round().to_int_clamped())
+    }
+  }
+
+  set(control, target)
+}
+
+pub fn zoom_in_place(focal_length: Int) {
+  keep_framing(false)
+  glide(:focal_length, focal_length, time: 1500ms)
+}
+
+// Walks until this lens frames Mabel as the first portrait does. If the reader's own changes have
+// put that out of reach, the walk starts over from that portrait.
+pub fn walk_for_lens(focal_length: Int) {
+  distance = focal_length * first_shot.viewpoint.subject / first_shot.lens.focal_length
+  keep_framing(true)
+  if @setup.adjusted(:focal_length, focal_length)?.value(:walk) != distance {
+    load(first_shot)
+    keep_framing(true)
+  }
+
+  glide(:focal_length, focal_length, time: 2s)
+}
 
 // A control's value, in words.
 pub fn reading(control: Control) -> Text {

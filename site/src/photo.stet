@@ -7,8 +7,9 @@ import ./shot { Shot }
 const width = 600.0
 const height = 400.0
 
-// `number` has to be unique on the page, since the picture's filters are named after it.
-pub view Photo(shot: Shot, number: Int) {
+// `number` has to be unique on the page, since the picture's filters are named after it. With
+// `framed`, it outlines what that shot takes in, if it's a narrower view from the same spot.
+pub view Photo(shot: Shot, number: Int, framed: Shot? = none) {
   live units_a_millimeter = width / F64(shot.sensor.width)
   live description = Thing.all.map(thing => "{thing.phrase} is {shot.label(thing)}").join(", ")
 
@@ -39,6 +40,15 @@ pub view Photo(shot: Shot, number: Int) {
       >
         <use href="#art-{thing.name}"/>
       </Layer>
+    }
+    if framed is some(inner) and shot.crop_to(inner) is some(share) {
+      <rect
+        class="crop"
+        x={-share * width / 2.0}
+        y={-share * height / 2.0}
+        width={share * width}
+        height={share * height}
+      />
     }
   </svg>
 }

@@ -56,6 +56,18 @@ pub fn Shot.field_width(self, thing: Thing) -> F64 {
   F64(@sensor.width) / @lens.magnification(@distance(thing))
 }
 
+// The share of this picture's width that `inner` takes in, if it's a narrower view from the same
+// spot.
+pub fn Shot.crop_to(self, inner: Shot) -> F64? {
+  share = inner.field_width(:subject) / @field_width(:subject)
+  if inner.viewpoint == @viewpoint and share < 1.0 { share } else { none }
+}
+
+// How much of the tree its own blur circle covers, in millimeters.
+pub fn Shot.blur_on_tree(self) -> F64 {
+  @lens.opening() * F64((@viewpoint.tree - @lens.focus).abs()) / F64(@lens.focus)
+}
+
 // Whether two things overlap in the image, before it's blurred or cut to the sensor's size.
 pub fn Shot.overlaps(self, a: Thing, b: Thing) -> Bool {
   claim result == any one in a.outline() {

@@ -1,0 +1,131 @@
+// The essay. Each part ends in buttons that work the reader's camera.
+import ./camera
+import ./optics { Lens }
+import ./photo { Photo }
+import ./scene { Thing }
+import ./shot { Shot }
+import ./words
+
+pub view Essay() {
+  <article><Focus/><Opening/><Limit/><Zoom/><Walk/></article>
+}
+
+view Focus() {
+  <section>
+    <h2>"Move the focus"</h2>
+    <p>
+      "Light leaves Mabel's earring in a cone, and the lens folds that cone back to a point. "
+      "Light from the tree meets too soon, and has spread again by the time it reaches the sensor. "
+      "Light from the hollyhock hasn't met yet."
+    </p>
+    <p>
+      "Either way, a point lands as a disc, called its "<dfn>"blur circle"</dfn>". "
+      "You can see one for each bulb in the tree. Focusing picks the one distance that's spared."
+    </p>
+    <div class="tries">
+      for thing in Thing.all.reversed() {
+        <Try
+          lead="Focus on"
+          text={thing.phrase}
+          on.click={camera.glide(:focus, camera.current.distance(thing))}
+        />
+      }
+    </div>
+  </section>
+}
+
+view Opening() {
+  <section>
+    <h2>"Narrow the opening"</h2>
+    <p>
+      "A narrower opening lets in thinner cones. They cross in the same places, "
+      "but every circle shrinks."
+    </p>
+    <p>
+      "An f-number is a fraction: f/2 is an opening half as wide as the focal length. "
+      "So at the same f-number, a longer lens has a wider hole. Keep that in mind."
+    </p>
+    <div class="tries">
+      <Try lead="Narrow to" text="f/22" on.click={camera.glide(:opening, 220)}/>
+      <Try lead="Open to" text="f/1.4" on.click={camera.glide(:opening, 14)}/>
+    </div>
+  </section>
+}
+
+// Its three blur circles fall between the three limits below.
+const borderline = shot.portrait(70, 220, 3000)
+
+view Limit() {
+  <section>
+    <h2>"Decide what counts as sharp"</h2>
+    <p>
+      "A small enough circle passes for a point. You choose how small, and that limit is the dashed "
+      "ring beside each name. A thing is sharp when its circle fits the ring. The stretch of garden "
+      "where that happens, shown in green, is the "<dfn>"depth of field"</dfn>"."
+    </p>
+    <p>"These buttons all take the same picture. Only the judge changes."</p>
+    <div class="tries">
+      <Try lead="Poster" text="10 µm" on.click={camera.load(Shot { ..borderline, limit: 10 })}/>
+      <Try lead="Print" text="30 µm" on.click={camera.load(Shot { ..borderline, limit: 30 })}/>
+      <Try
+        lead="Thumbnail"
+        text="100 µm"
+        on.click={camera.load(Shot { ..borderline, limit: 100 })}
+      />
+    </div>
+  </section>
+}
+
+view Zoom() {
+  live widest = Shot {
+    lens: Lens { ..camera.current.lens, focal_length: 24, f_number: 220 },
+    viewpoint: camera.current.viewpoint,
+  }
+
+  <section>
+    <h2>"Zoom, and stand still"</h2>
+    <p>
+      "A longer lens enlarges the middle of the same view. It can blur an edge, or crop it out, "
+      "but it can't see round anything. Whatever the hollyhock hides of Mabel's sleeve stays hidden."
+    </p>
+    <figure id="whole-view">
+      <Photo shot={@widest} number={1} framed={camera.current}/>
+      <figcaption>"The widest view from where you stand. A longer lens keeps the box."</figcaption>
+    </figure>
+    <div class="tries">
+      <Try lead="Zoom out to" text="35 mm" on.click={camera.zoom_in_place(35)}/>
+      <Try lead="Zoom in to" text="150 mm" on.click={camera.zoom_in_place(150)}/>
+    </div>
+  </section>
+}
+
+view Walk() {
+  live current = camera.current
+
+  <section>
+    <h2>"Walk backward"</h2>
+    <p>
+      "Now go back to the first portrait, and zoom as you walk, so that Mabel stays the same size. "
+      "The hollyhock slides across her shoulder, and the tree looms up behind her."
+    </p>
+    <div class="tries">
+      <Try lead="Walk in to" text="1.5 m" on.click={camera.walk_for_lens(50)}/>
+      <Try lead="Walk back to" text="6 m" on.click={camera.walk_for_lens(200)}/>
+    </div>
+    <dl id="walk-figures">
+      <div><dt>"The tree's blur circle"</dt><dd>{words.microns(@current.blur(:tree))}</dd></div>
+      <div>
+        <dt>"How much tree it covers"</dt>
+        <dd>"{(@current.blur_on_tree() / 10.0).to_fixed(1)} cm"</dd>
+      </div>
+      <div><dt>"Depth of field"</dt><dd>{words.depth(@current.sharp_zone())}</dd></div>
+    </dl>
+    <p>
+      "The circles swell, as one half of the club promised. But the tree swells just as fast, "
+      "so each circle smears the same few leaves, as the other half said. "
+      "They've been measuring different things."
+    </p>
+  </section>
+}
+
+view Try(lead: Str, text: Str, ...button) {<button ...><small>{lead}</small>" {text}"</button>}

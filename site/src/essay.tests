@@ -1,0 +1,96 @@
+import test_tabs { BrowserTab, css, open_tab, wait }
+import ./reading { labels, number, numbers, settings }
+
+with test_tabs
+
+fn watch(tab: BrowserTab, button: Str) {
+  tab.set_frame_rate(10)
+  tab.click(button)
+  wait(2500ms)
+}
+
+test "each focus button makes its own thing sharp" {
+  tab = open_tab("/")
+  watch(tab, "Focus on the tree")
+  expect labels(tab) == "sharp blurred blurred"
+  watch(tab, "Focus on the hollyhock")
+  expect labels(tab) == "blurred blurred sharp"
+  watch(tab, "Focus on Mabel")
+  expect labels(tab) == "blurred sharp blurred"
+}
+
+test "narrowing shrinks the circles, and the rays cross in the same places" {
+  tab = open_tab("/")
+  crossing = number(tab, ".thing-tree .crossing", "cx")
+  watch(tab, "Narrow to f/22")
+  expect tab.is_visible("105 µm circle, 9 m away")
+  expect number(tab, ".thing-tree .crossing", "cx") == crossing
+  watch(tab, "Open to f/1.4")
+  expect tab.is_visible("1,643 µm circle, 9 m away")
+}
+
+test "three judges give one picture three verdicts" {
+  tab = open_tab("/")
+  tab.click("Poster 10 µm")
+  expect labels(tab) == "blurred sharp blurred"
+  tab.click("Print 30 µm")
+  expect labels(tab) == "blurred sharp sharp"
+  tab.click("Thumbnail 100 µm")
+  expect labels(tab) == "sharp sharp sharp"
+}
+
+test "the zoom buttons stand still, even straight after a walk" {
+  tab = open_tab("/")
+  watch(tab, "Walk back to 6 m")
+  watch(tab, "Zoom out to 35 mm")
+  expect settings(tab) == "6 m | f/2 | 30 µm | 6 m | 35 mm | Full frame"
+  watch(tab, "Zoom in to 150 mm")
+  share = (24.0 / 5976.0) / (150.0 / 5850.0)
+  expect number(tab, "#whole-view .crop", "width").is_near(600.0 * share, 1e-6)
+}
+
+test "Mabel is drawn the same size in every frame of a walk" {
+  tab = open_tab("/")
+  always(
+    () => numbers(tab, "#picture .layer-subject .paint", "transform")[0]
+      .is_near(600.0 / 1044.0, 1e-6),
+    () => {
+      watch(tab, "Walk in to 1.5 m")
+      expect tab.texts(css("#walk-figures dd")) == ["690 µm", "10.0 cm", "10.4 cm"]
+      watch(tab, "Walk back to 6 m")
+      expect tab.texts(css("#walk-figures dd")) == ["1,725 µm", "10.0 cm", "10.3 cm"]
+    },
+  )
+}
+
+test "a walk starts over if a zoom has spoiled the framing, and otherwise keeps the opening" {
+  tab = open_tab("/")
+  watch(tab, "Open to f/1.4")
+  watch(tab, "Walk back to 6 m")
+  expect settings(tab) == "6 m | f/1.4 | 30 µm | 6 m | 200 mm | Full frame"
+  watch(tab, "Zoom out to 35 mm")
+  watch(tab, "Walk in to 1.5 m")
+  expect settings(tab) == "1.5 m | f/2 | 30 µm | 1.5 m | 50 mm | Full frame"
+}
+
+test "a slider, the switch or the reset button stops a walk that's under way" {
+  tab = open_tab("/")
+  tab.click("Walk back to 6 m")
+  wait(500ms)
+  match each(0..3) {
+    0 => tab.type("Blur limit", "0")
+    1 => tab.click("Keep Mabel the same size as I walk")
+    else => tab.click("Reset the camera")
+  }
+
+  stopped = settings(tab)
+  wait(2s)
+  expect settings(tab) == stopped and not stopped.contains("200 mm")
+}
+
+test "a reader who asks for less motion gets the result at once" {
+  tab = open_tab("/")
+  tab.set_reduced_motion(true)
+  tab.click("Focus on the tree")
+  expect labels(tab) == "sharp blurred blurred"
+}
