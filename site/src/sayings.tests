@@ -1,0 +1,28 @@
+expect Saying.all.map(saying => saying.is_true()) == [true, false, true, true, false, false]
+
+test "every saying has a trial where it holds, and one where it fails" (saying: Saying) {
+  expect saying.trials().any(trial => trial.holds())
+  expect saying.trials().any(trial => not trial.holds())
+}
+
+test "the trial that decides a saying touches just one control" (saying: Saying) {
+  first = saying.trials()[0]
+  changed = comparison.differences(first.a, first.b)
+  expect changed.count(setting => setting != :opening and setting != :framing) == 1
+}
+
+test "a trial holds constant what it says, and shows each change as a change" (saying: Saying) {
+  for trial in saying.trials() {
+    for setting in comparison.differences(trial.a, trial.b) {
+      expect not trial.held.has(setting)
+      expect setting.reading(trial.a) != setting.reading(trial.b)
+    }
+  }
+}
+
+test "the hyperfocal distances that the last lesson quotes are right" {
+  for (taken, quoted) in [(thirds[1].a, 10_500), (thirds[1].b, 5300)] {
+    expect Lens { ..taken.lens, focus: quoted }.sharp_zone(30).far is none
+    expect Lens { ..taken.lens, focus: quoted - 50 }.sharp_zone(30).far is not none
+  }
+}
