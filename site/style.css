@@ -21,7 +21,7 @@ html, body { background: var(--night) }
 main { max-width: 100rem; margin: 0 auto; padding: 0 clamp(0.75rem, 2vw, 2rem) 3rem; background: none }
 figure { margin: 0 }
 figcaption { margin-top: 0.25rem; color: var(--muted-foreground); font-size: 0.75rem; line-height: 1.3 }
-h1, h2, h3 { font-weight: 500; letter-spacing: -0.01em }
+h1, h2, h3 { font-family: var(--font-heading); font-weight: 500; letter-spacing: -0.01em }
 
 /* The paintings can't be `display: none`, or their gradients and clips would stop working. */
 .artwork { position: absolute; width: 0; height: 0 }
@@ -30,3 +30,7 @@ h1, h2, h3 { font-weight: 500; letter-spacing: -0.01em }
 .drawing { display: block; width: 100%; background: var(--panel); border-radius: var(--radius); user-select: none }
 :where(.drawing) text { fill: #aeb2cc; font-size: 12px; text-anchor: middle }
 .focus-line { stroke: var(--handle); stroke-dasharray: 4 4 }
+
+/* Whether a saying comes true. */
+.holds { color: var(--sharp) }
+.fails { color: #ff9d8a }

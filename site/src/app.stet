@@ -1,9 +1,11 @@
+import widgets/toasts
 import ./artwork { Artwork }
 import ./camera
 import ./controls { Controls }
 import ./essay { Essay }
 import ./garden { Garden }
 import ./photo { Photo }
+import ./quiz { Quiz }
 import ./ray_diagram { RayDiagram }
 import ./readouts { Readouts }
 import ./words
@@ -12,7 +14,7 @@ view Page() {
   <main class="dark">
     <Artwork/>
     <div class="spread">
-      <header>
+      <header id="top">
         <h1>"What Stays in Focus"</h1>
         <p>
           "Half of the camera club swears that long lenses blur the background more. "
@@ -23,6 +25,8 @@ view Page() {
       <Workbench/>
       <Essay/>
     </div>
+    <Quiz/>
+    <toasts.ToastList/>
   </main>
 }
 

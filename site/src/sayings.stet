@@ -5,12 +5,12 @@ import ./optics { Lens }
 import ./shot { Shot, portrait }
 
 pub table Saying | quote: Str                                    | condition: Str {
-  long_lens      | "Long lenses blur the background more."       | "It holds if you keep the f-number, and measure blur on the picture."
-  compression    | "A long lens compresses perspective."         | "It only holds if you keep your subject's size, by walking backward."
+  long_lens      | "Long lenses blur the background more."       | "Keep the f-number, and your spot or your framing, and the circles grow."
+  compression    | "A long lens compresses perspective."         | "To make it hold, keep your subject's size by walking backward."
   stopping_down  | "Stop down, and you get more depth of field." | "It holds if you keep your lens, your distance and your blur limit."
   wide_lens      | "Wide lenses have more depth of field."       | "It holds if you keep your distance and your f-number."
-  big_sensor     | "A bigger sensor has less depth of field."    | "It only holds if you keep the view and the f-number, by using a longer lens."
-  thirds         | "Depth of field is a third in front, and two thirds behind." | "It only holds if you keep the focus at a third of the hyperfocal distance."
+  big_sensor     | "A bigger sensor has less depth of field."    | "To make it hold, keep the view and the f-number, with a longer lens."
+  thirds         | "Depth of field is a third in front, and two thirds behind." | "To make it hold, keep the focus at a third of the hyperfocal distance."
 }
 
 // `held` has the settings that the title promises to keep. A trial has no written outcome, since
@@ -159,7 +159,8 @@ const big_sensor: List<Trial> = [
     a: Shot { ..portrait(70, 20, 4000), sensor: :half },
     b: portrait(70, 20, 4000),
     lesson: "The light doesn't know how big the sensor is. It makes the same circles, and the "
-      + "bigger sensor just catches more of the garden.",
+      + "bigger sensor just catches more of the garden. Print both at one size, and B "
+      + "would even seem to have more depth.",
   },
   Trial {
     title: "Similar view, same f-number",

@@ -56,11 +56,11 @@ pub fn Shot.field_width(self, thing: Thing) -> F64 {
   F64(@sensor.width) / @lens.magnification(@distance(thing))
 }
 
-// The share of this picture's width that `inner` takes in, if it's a narrower view from the same
-// spot.
+// The share of this picture's width that `inner` takes in, if it's a clearly narrower view from the
+// same spot.
 pub fn Shot.crop_to(self, inner: Shot) -> F64? {
   share = inner.field_width(:subject) / @field_width(:subject)
-  if inner.viewpoint == @viewpoint and share < 1.0 { share } else { none }
+  if inner.viewpoint == @viewpoint and share < 0.97 { share } else { none }
 }
 
 // How much of the tree its own blur circle covers, in millimeters.

@@ -18,6 +18,15 @@ pub fn extent(zone: Zone) -> Text {
   "{meters(zone.near)} to {zone.far.map(far => meters(far)) else "the horizon"}"
 }
 
+pub fn sharp_things(shot: Shot) -> Text {
+  match Thing.all.filter(thing => shot.is_sharp(thing)) {
+    [] => "nothing is sharp"
+    [one] => "only {one.phrase} is sharp"
+    [one, other] => "{one.phrase} and {other.phrase} are sharp"
+    else => "all three are sharp"
+  }
+}
+
 const pairs: List<(Thing, Thing)> = [(:flower, :subject), (:flower, :tree), (:subject, :tree)]
 
 pub fn overlaps(shot: Shot) -> Text {
