@@ -1,8 +1,13 @@
 /* On a narrow screen everything is in one column, and the picture stays at the top. */
 .spread { display: grid; grid-template-columns: minmax(0, 44rem); justify-content: center; gap: 0.8rem }
 .workbench { display: contents }
+
+/* This sentence can grow to two lines in the middle of a drag, and nothing below should move. */
+.picture figcaption { min-height: 2lh }
+
 header { padding-top: 1.8rem }
 header p { margin: 0; font: italic 1.15rem/1.45 var(--font-heading); color: var(--handle) }
+footer { max-width: 36rem; margin: 3rem auto 0; color: var(--muted-foreground); font-size: 0.8rem; text-align: center }
 h1 { margin: 0 0 1rem; font-size: clamp(2.4rem, 4vw, 3.3rem); line-height: 1 }
 
 @media (width < 62rem) {

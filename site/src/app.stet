@@ -26,6 +26,10 @@ view Page() {
       <Essay/>
     </div>
     <Quiz/>
+    <footer>
+      "This lens is ideal and thin, and the three things are flat. A real lens has flaws, "
+      "and diffraction softens its whole picture at the narrowest openings."
+    </footer>
     <toasts.ToastList/>
   </main>
 }

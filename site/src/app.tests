@@ -1,4 +1,4 @@
-import test_tabs { open_tab }
+import test_tabs { css, open_tab }
 import ./reading { number, numbers }
 
 with test_tabs
@@ -18,4 +18,37 @@ test "the picture scales and blurs each thing by its own distance" {
 
   // A bulb's disc covers 100 mm of the tree: the 50 mm opening, seen from twice as far.
   expect number(tab, "#picture .layer-tree .lights circle:first-child", "r").is_near(50.0, 0.1)
+}
+
+test "the page fits a phone, with a saying open" {
+  tab = open_tab("/")
+  tab.resize(each(320, 390), 800)
+  tab.click(css("#saying-big_sensor button", text: "True"))
+  expect not tab.overflows_horizontally(css("html"))
+}
+
+test "the picture stays in view while the essay's buttons are used" {
+  tab = open_tab("/")
+  tab.resize(each(390, 1280), 720)
+  tab.click("Walk back to 6 m")
+  picture = tab.bounding_box(css("#picture .photo"))
+  expect picture.y >= 0.0 and picture.y + picture.height <= 720.0
+}
+
+test "a slider stays where it is while the figures above it change" {
+  tab = open_tab("/")
+  tab.resize(each(390, 1024, 1280), 2000)
+  before = tab.bounding_box("Focus")
+  for (slider, notch) in [
+    ("Focal length", "176"), ("Focus", "0"), ("Distance to Mabel", "59"),
+    ("Distance to Mabel", "0"),
+  ] {
+    tab.type(slider, notch)
+    expect tab.bounding_box("Focus") == before
+  }
+}
+
+test "nothing that a restless reader does breaks the page" {
+  set_time_limit(120s)
+  open_tab("/").run_random_steps(40)
 }

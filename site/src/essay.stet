@@ -63,7 +63,10 @@ view Limit() {
       "ring beside each name. A thing is sharp when its circle fits the ring. The stretch of garden "
       "where that happens, shown in green, is the "<dfn>"depth of field"</dfn>"."
     </p>
-    <p>"These buttons all take the same picture. Only the judge changes."</p>
+    <p>
+      "Circles are measured on the sensor, in thousandths of a millimeter (µm). "
+      "These buttons all take the same picture, and only the judge changes."
+    </p>
     <div class="tries">
       <Try lead="Poster" text="10 µm" on.click={camera.load(Shot { ..borderline, limit: 10 })}/>
       <Try lead="Print" text="30 µm" on.click={camera.load(Shot { ..borderline, limit: 30 })}/>
@@ -73,6 +76,9 @@ view Limit() {
         on.click={camera.load(Shot { ..borderline, limit: 100 })}
       />
     </div>
+    <p class="judgment">
+      "With a limit of {camera.reading(:limit)}, {words.sharp_things(camera.current)}."
+    </p>
   </section>
 }
 
@@ -90,7 +96,7 @@ view Zoom() {
     </p>
     <figure id="whole-view">
       <Photo shot={@widest} number={1} framed={camera.current}/>
-      <figcaption>"The widest view from where you stand. A longer lens keeps the box."</figcaption>
+      <figcaption>"The widest view from here. Your picture is the box."</figcaption>
     </figure>
     <div class="tries">
       <Try lead="Zoom out to" text="35 mm" on.click={camera.zoom_in_place(35)}/>

@@ -35,8 +35,12 @@ test "three judges give one picture three verdicts" {
   expect labels(tab) == "blurred sharp blurred"
   tab.click("Print 30 µm")
   expect labels(tab) == "blurred sharp sharp"
+  expect tab.is_visible("With a limit of 30 µm, the hollyhock and Mabel are sharp.")
   tab.click("Thumbnail 100 µm")
   expect labels(tab) == "sharp sharp sharp"
+  expect tab.is_visible("With a limit of 100 µm, all three are sharp.")
+  tab.type("Focus", "0")
+  expect tab.is_visible("With a limit of 100 µm, nothing is sharp.")
 }
 
 test "the zoom buttons stand still, even straight after a walk" {

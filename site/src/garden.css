@@ -8,4 +8,6 @@ b { color: var(--sharp) }
 
 @media (width < 40rem) {
   text { font-size: 20px }
+  svg :global(.knob > *) { scale: 1.7 }
+  figcaption { min-height: 3lh }
 }

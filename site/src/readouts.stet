@@ -22,7 +22,8 @@ view Readout(thing: Thing) {
       <b>{thing.label}</b>" "
       <span class="label" class.sharp={@shot.is_sharp(thing)}>{@shot.label(thing)}</span>" "
       <small>
-        "{words.microns(@shot.blur(thing))} circle, {words.meters(@shot.distance(thing))} away"
+        <span>"{words.microns(@shot.blur(thing))} circle,"</span>" "
+        <span>"{words.meters(@shot.distance(thing))} away"</span>
       </small>
     </p>
   </li>
