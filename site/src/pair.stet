@@ -7,6 +7,7 @@ import ./sayings { Trial }
 import ./scene { Thing }
 import ./shot { Shot }
 import ./words
+import ./zone_strip { ZoneStrip }
 
 // `number` has to be 1 or more, and unique among the pairs on the page.
 pub view Pair(trial: Trial, number: Int, on.borrow: Shot) {
@@ -41,10 +42,11 @@ view Print(letter: Str, trial: Trial, shot: Shot, other: Shot, number: Int, on.b
   <figure>
     <Photo shot={shot} number={number} framed={other}/>
     <span class="letter">{letter}</span>
+    <ZoneStrip shot={shot}/>
     <figcaption>
       <p class="measured">"{trial.prediction.label} "<b>{trial.prediction.reading(shot)}</b></p>
       <p class="sharp-things">
-        "The zone is {words.extent(shot.sharp_zone())}, so {words.sharp_things(shot)}."
+        "The green zone is {words.extent(shot.sharp_zone())}, so {words.sharp_things(shot)}."
       </p>
       <button class="link" on.click={on.borrow()}>"Try {letter} on your camera"</button>
     </figcaption>

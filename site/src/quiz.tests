@@ -1,5 +1,5 @@
 import test_tabs { BrowserTab, css, open_tab, wait }
-import ./reading { numbers, settings }
+import ./reading { number, numbers, settings }
 
 with test_tabs
 
@@ -85,9 +85,15 @@ test "each picture says what's sharp in it" {
   tab = open_tab("/")
   say(tab, :stopping_down, "True")
   expect tab.texts(css(".sharp-things")) == [
-    "The zone is 2.897 m to 3.111 m, so only Mabel is sharp.",
-    "The zone is 2.152 m to 4.955 m, so the hollyhock and Mabel are sharp.",
+    "The green zone is 2.897 m to 3.111 m, so only Mabel is sharp.",
+    "The green zone is 2.152 m to 4.955 m, so the hollyhock and Mabel are sharp.",
   ]
+
+  // On B's strip a meter is 30 units, leftward from the camera at 384.
+  strip = ".pair figure:nth-child(2) .strip"
+  expect number(tab, "{strip} .band", "x").is_near(384.0 - 30.0 * 4.955, 1e-6)
+  expect number(tab, "{strip} .band", "width").is_near(30.0 * 2.803, 1e-6)
+  expect number(tab, "{strip} .thing-tree", "cx").is_near(384.0 - 30.0 * 9.0, 1e-6)
 }
 
 test "the answers are tallied, outlast a reload, and can be cleared" {
