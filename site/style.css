@@ -18,7 +18,7 @@
 .thing-tree { --thing: #ffb84d }
 
 html, body { background: var(--night) }
-main { max-width: 100rem; margin: 0 auto; padding: 0 clamp(0.75rem, 2vw, 2rem) 3rem; background: none }
+main { max-width: 116rem; margin: 0 auto; padding: 0 clamp(0.75rem, 2vw, 2rem) 3rem; background: none }
 figure { margin: 0 }
 figcaption { margin-top: 0.25rem; color: var(--muted-foreground); font-size: 0.75rem; line-height: 1.3 }
 h1, h2, h3 { font-family: var(--font-heading); font-weight: 500; letter-spacing: -0.01em }

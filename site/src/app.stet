@@ -38,9 +38,7 @@ view Workbench() {
   <section class="workbench" aria-label="Your camera">
     <figure>
       <RayDiagram/>
-      <figcaption>
-        "Drag the lens, its opening or a subject. The blur is drawn enlarged."
-      </figcaption>
+      <figcaption>"Drag the lens, its opening or a subject. This isn't to scale."</figcaption>
     </figure>
     <figure class="picture" id="picture" tabindex="-1">
       <Photo shot={camera.current} number={0}/>

@@ -9,5 +9,5 @@ b { color: var(--sharp) }
 @media (width < 40rem) {
   text { font-size: 20px }
   svg :global(.knob > *) { scale: 1.7 }
-  figcaption { min-height: 3lh }
+  figcaption { min-height: 2lh }
 }

@@ -55,7 +55,7 @@ pub view Garden() {
     </svg>
     <figcaption id="zone">
       <b>"Sharp from {words.extent(@zone)}"</b>
-      ", so the depth of field is {words.depth(@zone)}. Drag anything in the garden, including yourself."
+      ", so the depth of field is {words.depth(@zone)}. Drag anything here."
     </figcaption>
   </figure>
 }

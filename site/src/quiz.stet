@@ -131,8 +131,8 @@ view Tally() {
       <p class="prose" id="tally">"You called {@right} of the {@judged} correctly."</p>
       <p class="prose">
         "Both halves of the club were right. Where you stand sets the perspective, "
-        "and the width of the opening sets how much of the garden each circle smears. "
-        "Focal length enlarges the result. So when you next hear a saying, ask what was held still. "
+        "and from there, the focus and the opening's width set how much each circle smears. "
+        "Focal length only enlarges the result. So when you next hear a saying, ask what was held still. "
         "Mabel would like to come in now."
       </p>
     } else {

@@ -79,9 +79,7 @@ view Iris() {
     <path class="blade" d="M0 0v{@blade}M0 {-2.0 * @opening}v{-@blade}"/>
     <Knob y={16.0} is_upright={true}/>
   </Handle>
-  <text x={@lens_x} y="290">
-    "{camera.reading(:opening)} opening, {@lens.opening().to_fixed(0)} mm wide"
-  </text>
+  <text x={@lens_x} y="290">"{@lens.opening().to_fixed(0)} mm opening"</text>
 }
 
 // The part of each painting that its medallion shows: its middle, and how many millimeters across.

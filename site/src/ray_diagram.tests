@@ -24,7 +24,7 @@ test "the opening, the lens and the subject can each be dragged" {
   reading.drag(tab, "#rays", (255.0, 215.0), (255.0, 188.5))
   reading.drag(tab, "#rays", (270.0, 18.0), (100.0, 18.0))
   expect settings(tab) == "3 m | f/8 | 30 µm | 3 m | 200 mm | Full frame"
-  expect tab.is_visible("f/8 opening, 25 mm wide")
+  expect tab.is_visible("25 mm opening")
   reading.drag(tab, "#rays", (73.0, 146.0), (300.0, 146.0))
   expect settings(tab) == "3 m | f/8 | 30 µm | 2.4 m | 200 mm | Full frame"
   expect labels(tab) == "blurred blurred blurred"
