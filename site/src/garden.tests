@@ -42,3 +42,16 @@ test "the photographer walks while the garden stays still, and stops at its ends
     expect numbers(tab, "#garden .handle-subject", "transform")[0].is_near(464.0, 1e-6)
   }
 }
+
+test "the ruler counts meters from the camera" {
+  tab = open_tab("/")
+  tab.type("Distance to Mabel", "39")
+  mark = tab.attribute(css("#garden text", text: "5 m"), "x")?.to_float() else panic("no mark")
+  expect mark.is_near(464.0, 1e-6)
+}
+
+test "a tree that's brought right up to Mabel goes behind the hollyhock too" {
+  tab = open_tab("/")
+  reading.drag(tab, "#garden", (128.0, 150.0), (600.0, 150.0))
+  expect tab.has_text(css("#picture"), "the hollyhock overlaps the tree")
+}

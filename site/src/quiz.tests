@@ -136,3 +136,24 @@ test "a picture can be tried on the camera, with a way back" {
   tab.click("Back to the saying")
   expect 0.0 <= tab.bounding_box(css("#saying-big_sensor")).y < 400.0
 }
+
+test "the wider picture boxes the narrower, and the promised settings stand out" {
+  tab = open_tab("/")
+  say(tab, :compression, "False")
+  expect tab.count(css(".pair .crop")) == 1
+  expect number(tab, ".pair figure:first-child .crop", "width").is_near(600.0 * 29.0 / 119.0, 1e-6)
+  expect tab.texts(css(".promised")) == ["Distance to Mabel: 6 m"]
+}
+
+test "no picture borrows another's blur" {
+  tab = open_tab("/")
+  for saying in Saying.all { say(tab, saying, "True") }
+  for saying in Saying.all {
+    for place in 1..=2 {
+      layer = "#saying-{saying.name} figure:nth-child({place}) .layer-tree"
+      id = tab.attribute(css("{layer} filter:first-child"), "id") else panic("it has no id")
+      expect tab.count(css("filter[id={id}]")) == 1
+      expect tab.attribute(css("{layer} > g:nth-child(2)"), "filter") == "url(#{id})"
+    }
+  }
+}

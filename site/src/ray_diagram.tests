@@ -61,3 +61,10 @@ test "the arrow keys move a handle the way that they point" {
   tab.press_in("Light from Mabel", "right")
   expect settings(tab) == "3 m | f/2.2 | 30 µm | 2.9 m | 101 mm | Full frame"
 }
+
+test "the focus line passes through whatever is in focus" {
+  tab = open_tab("/")
+  tab.type("Focus", "86")
+  tree_x = numbers(tab, "#rays .handle-tree", "transform")[0]
+  expect tab.attribute(css("#rays .focus-line"), "d") == "M{tree_x} 18V274"
+}
