@@ -16,7 +16,7 @@ It's written in Stet, whose pages are experimental, and it has only been tried i
 
 **A thing is labeled sharp exactly when its blur circle is within the chosen limit.**
 - Proved: the label follows the thin-lens formula exactly, and so do both ends of the sharp zone. A circle's width is rounded up to whole microns, and the label never contradicts that number. Whatever is focused on is sharp.
-- Only tested: that the formula agrees with a traced ray.
+- Only tested: that the formula agrees with a traced ray, and that each thing is paired with its own distance.
 
 **Each comparison lists every setting that differs between its two pictures.**
 - Proved: for any two shots, a setting is in the list exactly when its values differ, and each of the others is listed as constant. The list is empty only if the shots are the same. The widths of the opening and the view follow from the rest, and are compared to the micron and the millimeter.

@@ -81,8 +81,14 @@ pub fn Bench.keep_framing(edit self, is_kept: Bool) {
 // The bench once a control has this value, or none if the lens or the garden doesn't allow it.
 pub fn Bench.adjusted(self, control: Control, value: Int) -> Bench? {
   // A zoom moves neither the camera nor anything else, unless the reader asked to keep her framing.
+  claim if control == :focal_length and @framing is none {
+    (result is none) == (FocalLength.of(value) is none)
+  }
+
   claim if control == :focal_length and @framing is none and result is some(after) {
-    after.shot.viewpoint == @shot.viewpoint and after.camera_place == @camera_place
+    after.shot.lens.focal_length == value
+      and after.shot.viewpoint == @shot.viewpoint
+      and after.camera_place == @camera_place
   }
 
   var shot = copy @shot

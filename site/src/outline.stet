@@ -81,6 +81,8 @@ proof fn enlarging_keeps_meetings(a: Shape, a_scale: Int, b: Shape, b_scale: Int
   reach = a.radius * a_scale + b.radius * b_scale
   prove gap_across(a, zoom * a_scale, b, zoom * b_scale) == zoom * across
   prove gap_upward(a, zoom * a_scale, b, zoom * b_scale) == zoom * upward
+
+  // Both sides of the comparison have gained the square of the zoom.
   scaling_keeps_order(across * across + upward * upward, reach * reach, zoom * zoom)
 }
 

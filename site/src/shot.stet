@@ -49,7 +49,15 @@ pub fn Shot.label(self, thing: Thing) -> Text {
   if @is_sharp(thing) { "sharp" } else { "blurred" }
 }
 
-pub fn Shot.sharp_zone(self) -> Zone { @lens.sharp_zone(@limit) }
+pub fn Shot.sharp_zone(self) -> Zone {
+  claim every distance: Int {
+    if distance > 0 {
+      result.has(distance) == optics.lands_within(@lens, distance, @limit)
+    }
+  }
+
+  @lens.sharp_zone(@limit)
+}
 
 // How many millimeters the picture takes in from side to side, where a thing stands.
 pub fn Shot.field_width(self, thing: Thing) -> F64 {
