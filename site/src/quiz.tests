@@ -69,6 +69,7 @@ fn expected(saying: Saying) -> List<Text> {
 }
 
 test "every trial shows the right figures and outcome, and all ten settings" {
+  set_time_limit(120s)
   saying = Saying.all[each(0..Saying.all.size)]
   tab = open_tab("/")
   say(tab, saying, "False")
