@@ -1,4 +1,6 @@
 // The camera that the reader handles: where it stands in the garden, and what each control does.
+must not panic
+
 import ./optics { BlurLimit, Distance, FNumber, FocalLength, closest, farthest }
 import ./scene { Thing }
 import ./shot { Sensor, Shot, Viewpoint }
@@ -50,6 +52,8 @@ const middle_of_garden = farthest / 2
 
 // Sets up a shot, with Mabel as near the middle of the garden as it allows.
 pub fn Bench.new(shot: Shot) -> Bench {
+  claim never panics
+  claim terminates
   claim result.shot == shot
 
   needed = max(shot.viewpoint.tree, shot.lens.focus)
@@ -80,6 +84,9 @@ pub fn Bench.keep_framing(edit self, is_kept: Bool) {
 
 // The bench once a control has this value, or none if the lens or the garden doesn't allow it.
 pub fn Bench.adjusted(self, control: Control, value: Int) -> Bench? {
+  claim never panics
+  claim terminates
+
   // A zoom moves neither the camera nor anything else, unless the reader asked to keep her framing.
   claim if control == :focal_length and @framing is none {
     (result is none) == (FocalLength.of(value) is none)
@@ -102,8 +109,9 @@ pub fn Bench.adjusted(self, control: Control, value: Int) -> Bench? {
       shot.lens.focal_length = try FocalLength.of(value)
     }
     :walk => {
-      kept = @framing else return @walked(value)
-      return @reframed(kept, (value * kept.focal_length).ceil_div(kept.distance))
+      distance = try Distance.of(value)
+      kept = @framing else return @walked(distance)
+      return @reframed(kept, (distance * kept.focal_length).ceil_div(kept.distance))
     }
     :limit => shot.limit = try BlurLimit.of(value)
     :sensor => shot.sensor = try Sensor.all.get(value)
@@ -121,7 +129,7 @@ pub fn Bench.adjusted(self, control: Control, value: Int) -> Bench? {
 
 // Moves the camera to this distance from Mabel. The focus stays on the same spot in the garden, as
 // long as the lens can focus that close.
-fn Bench.walked(self, distance: Int) -> Bench? {
+fn Bench.walked(self, distance: Distance) -> Bench? {
   Viewpoint { flower, subject, tree } = @shot.viewpoint
   stride = distance - subject
   var shot = copy @shot
@@ -132,7 +140,7 @@ fn Bench.walked(self, distance: Int) -> Bench? {
 
 fn Bench.reframed(self, kept: Framing, wanted: Int) -> Bench? {
   focal_length = try FocalLength.of(wanted)
-  moved = try @walked(kept.distance_for(focal_length))
+  moved = try @walked(try Distance.of(kept.distance_for(focal_length)))
   var shot = copy moved.shot
   shot.lens.focal_length = focal_length
   shot.lens.focus = shot.viewpoint.subject

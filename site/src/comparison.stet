@@ -1,4 +1,6 @@
 // Which settings differ between two pictures, and which are held constant.
+must not panic
+
 import ./shot { Sensor, Shot }
 import ./words
 
@@ -46,6 +48,8 @@ pub fn Setting.reading(self, shot: Shot) -> Text {
 }
 
 pub fn differences(a: Shot, b: Shot) -> List<Setting> {
+  claim never panics
+  claim terminates
   claim every setting: Setting {
     result.has(setting) == (setting.value(a) != setting.value(b))
   }
@@ -68,6 +72,8 @@ pub fn differences(a: Shot, b: Shot) -> List<Setting> {
 }
 
 pub fn constants(a: Shot, b: Shot) -> List<Setting> {
+  claim never panics
+  claim terminates
   claim every setting: Setting { result.has(setting) != differences(a, b).has(setting) }
 
   Setting.all.filter(setting => setting.value(a) == setting.value(b))

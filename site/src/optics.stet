@@ -1,5 +1,6 @@
 // A thin lens, and the blur that it makes. Lengths are whole millimeters and blur is in microns, so
 // that no rounding error can decide whether something is sharp.
+must not panic
 
 pub const closest = 400
 pub const farthest = 14_000
@@ -17,7 +18,7 @@ pub type BlurLimit = Int where 5 <= it <= 100
 pub data Lens { focal_length: FocalLength, f_number: FNumber, focus: Distance }
 
 // The distances that are sharp, including both ends. With no far end, it reaches the horizon.
-pub data Zone { near: Int, far: Int? }
+pub data Zone { near: Int, far: Int? } where 0 < near and near <= (far else near)
 
 // Whether the light from a point at `distance` lands within a circle of this width. With focal
 // length f, f-number N and focus s, a point at d makes a circle of f²|d − s| / (N d (s − f)). This
@@ -30,6 +31,8 @@ pub spec fn lands_within(lens: Lens, distance: Int, microns: Int) -> Bool {
 // The width of a point's blur circle, in microns. It's rounded up, so that a circle that is just
 // over a limit is never shown as equal to it.
 pub fn Lens.blur(self, distance: Distance) -> Int {
+  claim never panics
+  claim terminates
   claim lands_within(self, distance, result) and not lands_within(self, distance, result - 1)
   claim (result == 0) == (distance == @focus)
 
@@ -38,12 +41,16 @@ pub fn Lens.blur(self, distance: Distance) -> Int {
 }
 
 pub fn Lens.is_sharp(self, distance: Distance, limit: BlurLimit) -> Bool {
+  claim never panics
+  claim terminates
   claim result == lands_within(self, distance, limit)
 
   @blur(distance) <= limit
 }
 
 pub fn Lens.sharp_zone(self, limit: BlurLimit) -> Zone {
+  claim never panics
+  claim terminates
   claim every distance: Int {
     if distance > 0 { result.has(distance) == lands_within(self, distance, limit) }
   }
@@ -55,7 +62,9 @@ pub fn Lens.sharp_zone(self, limit: BlurLimit) -> Zone {
 
 // The distances at which the blur's inequality holds, once its constants are gathered into two.
 fn solve_zone(focus: Distance, spread: Int, slack: Int) -> Zone {
-  require spread > 0 and slack > 0
+  require 0 < spread <= 10_000 * 200 * 200 and 0 < slack <= 100 * 220 * farthest
+  claim never panics
+  claim terminates
   claim every distance: Int {
     if distance > 0 {
       result.has(distance) == (spread * (distance - focus).abs() <= slack * distance)

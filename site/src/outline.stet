@@ -1,19 +1,27 @@
 // Flat outlines that face the camera, and whether two of them overlap in a picture.
+must not panic
+
 import ./optics { Distance, Lens }
 
 // The camera looks straight ahead from this height.
 pub const eye_level = 1480
 
+// Nothing is wider or taller than the garden is long, which keeps the products below in range.
+pub type Offset = Int where -optics.farthest <= it <= optics.farthest
+pub type Radius = Int where 0 <= it <= optics.farthest
+
 // All the points within `radius` of a rectangle, which covers discs, bars and rounded boxes. It's
 // in millimeters, to the right of the line of sight and up from the ground.
-pub data Shape { left: Int, right: Int, bottom: Int, top: Int, radius: Int }
+pub data Shape { left: Offset, right: Offset, bottom: Offset, top: Offset, radius: Radius }
 
-pub fn disc(x: Int, y: Int, radius: Int) -> Shape {
+pub fn disc(x: Offset, y: Offset, radius: Radius) -> Shape {
   Shape { left: x, right: x, bottom: y, top: y, radius }
 }
 
 // A box with these outer edges, and round corners.
-pub fn box(left: Int, bottom: Int, right: Int, top: Int, radius: Int) -> Shape {
+pub fn box(left: Offset, bottom: Offset, right: Offset, top: Offset, radius: Radius) -> Shape {
+  require 2 * radius <= right - left and 2 * radius <= top - bottom
+
   Shape {
     left: left + radius,
     right: right - radius,
@@ -26,6 +34,8 @@ pub fn box(left: Int, bottom: Int, right: Int, top: Int, radius: Int) -> Shape {
 // Whether some line of sight passes through both shapes. Each is scaled by the other's distance,
 // which compares their angles without dividing.
 pub fn are_in_line(a: Shape, a_distance: Distance, b: Shape, b_distance: Distance) -> Bool {
+  claim never panics
+  claim terminates
   claim result == meet_when_scaled(a, b_distance, b, a_distance)
 
   across = gap(a.left * b_distance, a.right * b_distance, b.left * a_distance, b.right * a_distance)
@@ -39,7 +49,8 @@ pub fn are_in_line(a: Shape, a_distance: Distance, b: Shape, b_distance: Distanc
   across * across + upward * upward < reach * reach
 }
 
-fn gap(a_from: Int, a_to: Int, b_from: Int, b_to: Int) -> Int {
+// It's inline so that its differences are proved to fit where their sizes are known.
+inline fn gap(a_from: Int, a_to: Int, b_from: Int, b_to: Int) -> Int {
   max(0, max(a_from - b_to, b_from - a_to))
 }
 

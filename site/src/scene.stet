@@ -18,6 +18,7 @@ pub fn Thing.outline(self) -> [Shape] {
 }
 
 pub data Bloom { x: Int, y: Int, petal_radius: Int }
+  where -1000 <= x <= 1000 and 0 <= y <= 2000 and 0 < petal_radius <= 100
 
 pub const blooms: List<Bloom> = [
   Bloom { x: -262, y: 1235, petal_radius: 32 },

@@ -1,5 +1,7 @@
 // Everything that decides a picture, and what can be said about that picture.
-import ./optics { BlurLimit, Distance, Lens, Zone }
+must not panic
+
+import ./optics { BlurLimit, Distance, FNumber, FocalLength, Lens, Zone }
 import ./outline
 import ./scene { Thing }
 
@@ -24,7 +26,9 @@ pub fn Viewpoint.distance(self, thing: Thing) -> Distance {
 }
 
 // A picture of Mabel in focus, with everything in its usual place.
-pub fn portrait(focal_length: Int, f_number: Int, distance: Int) -> Shot {
+pub fn portrait(focal_length: FocalLength, f_number: FNumber, distance: Distance) -> Shot {
+  require optics.closest <= distance - 700 and distance + 6000 <= optics.farthest
+
   Shot {
     lens: Lens { focal_length, f_number, focus: distance },
     viewpoint: Viewpoint { flower: distance - 700, subject: distance, tree: distance + 6000 },
@@ -39,6 +43,8 @@ pub fn Shot.is_sharp(self, thing: Thing) -> Bool { @lens.is_sharp(@distance(thin
 
 // The word that the page puts beside a thing.
 pub fn Shot.label(self, thing: Thing) -> Text {
+  claim never panics
+  claim terminates
   claim (result == "sharp") == optics.lands_within(@lens, @distance(thing), @limit)
 
   // The reader never sees a word that the number beside it contradicts, and what she has focused
@@ -50,6 +56,8 @@ pub fn Shot.label(self, thing: Thing) -> Text {
 }
 
 pub fn Shot.sharp_zone(self) -> Zone {
+  claim never panics
+  claim terminates
   claim every distance: Int {
     if distance > 0 {
       result.has(distance) == optics.lands_within(@lens, distance, @limit)
@@ -78,6 +86,8 @@ pub fn Shot.blur_on_tree(self) -> F64 {
 
 // Whether two things overlap in the image, before it's blurred or cut to the sensor's size.
 pub fn Shot.overlaps(self, a: Thing, b: Thing) -> Bool {
+  claim never panics
+  claim terminates
   claim result == any one in a.outline() {
     any other in b.outline() {
       outline.images_overlap(@lens, one, @distance(a), other, @distance(b))

@@ -1,17 +1,19 @@
 // How quantities are written. Lengths aren't rounded, so two that differ never look the same.
-import ./optics { Zone }
+must not panic
+
+import ./optics { FNumber, Zone }
 import ./scene { Thing }
 import ./shot { Shot }
 
-pub fn meters(millimeters: Int) -> Text { "{decimal(millimeters, 3)} m" }
+pub fn meters(millimeters: Int) -> Text { "{thousandths(millimeters)} m" }
 
 pub fn microns(count: Int) -> Text { "{count.with_commas()} µm" }
 
-pub fn f_stop(tenths: Int) -> Text { "f/{decimal(tenths, 1)}" }
+pub fn f_stop(tenths: FNumber) -> Text { "f/{thousandths(100 * tenths)}" }
 
 pub fn depth(zone: Zone) -> Text {
   millimeters = zone.depth() else return "endless"
-  if millimeters < 1000 { "{decimal(millimeters, 1)} cm" } else { meters(millimeters) }
+  if millimeters < 1000 { "{thousandths(100 * millimeters)} cm" } else { meters(millimeters) }
 }
 
 pub fn extent(zone: Zone) -> Text {
@@ -35,15 +37,19 @@ pub fn overlaps(shot: Shot) -> Text {
   found.map(((near, far)) => "{near.phrase} overlaps {far.phrase}").join(", and ")
 }
 
-// Writes `units` with this many decimal places, less any zeros at the end.
-fn decimal(units: Int, places: Int) -> Text {
-  if places == 0 { return units.with_commas() }
-  if units % 10 == 0 { return decimal(units / 10, places - 1) }
-  one = 10.pow(places)
-  "{(units / one).with_commas()}.{(units % one).zero_pad(places)}"
+// Writes a count of thousandths as a decimal, with no zeros at the end of its fraction.
+fn thousandths(count: Int) -> Text {
+  (whole, rest) = ((count / 1000).with_commas(), count % 1000)
+  if rest == 0 { return whole }
+  if rest % 100 == 0 { return "{whole}.{rest / 100}" }
+  if rest % 10 == 0 { return "{whole}.{(rest / 10).zero_pad(2)}" }
+  "{whole}.{rest.zero_pad(3)}"
 }
 
 expect [3000, 2300, 3053, 400].map(meters) == ["3 m", "2.3 m", "3.053 m", "0.4 m"]
 expect [14, 20, 100].map(f_stop) == ["f/1.4", "f/2", "f/10"]
 expect depth(Zone { near: 2949, far: 3053 }) == "10.4 cm"
 expect extent(Zone { near: 1500, far: none }) == "1.5 m to the horizon"
+
+expect [10, 50, 1010, 14_000, 1_234_500].map(meters)
+  == ["0.01 m", "0.05 m", "1.01 m", "14 m", "1,234.5 m"]
