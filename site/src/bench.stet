@@ -1,7 +1,7 @@
 // The camera that the reader handles: where it stands in the garden, and what each control does.
 must not panic
 
-import ./optics { BlurLimit, Distance, FNumber, FocalLength, closest, farthest }
+import ./optics { BlurLimit, Distance, FNumber, FocalLength, Lens, closest, farthest }
 import ./scene { Thing }
 import ./shot { Sensor, Shot, Viewpoint }
 
@@ -45,6 +45,13 @@ pub type Bench {
     @shot.lens.focus == @shot.viewpoint.subject
       and @shot.viewpoint.subject == @shot.lens.focal_length * kept.distance / kept.focal_length
   }
+  // That holds the view's width at Mabel to half a percent. It goes as (s − f) / f, and here both
+  // widths are multiplied by both focal lengths.
+  claim if @framing is some(kept) {
+    width_then = (kept.distance - kept.focal_length) * @shot.lens.focal_length
+    width_now = (@shot.lens.focus - @shot.lens.focal_length) * kept.focal_length
+    200 * (width_now - width_then).abs() < width_then
+  }
 
 pub const first_shot = shot.portrait(100, 20, 3000)
 
@@ -54,7 +61,7 @@ const middle_of_garden = farthest / 2
 pub fn Bench.new(shot: Shot) -> Bench {
   claim never panics
   claim terminates
-  claim result.shot == shot
+  claim result.shot == shot and result.framing is none
 
   needed = max(shot.viewpoint.tree, shot.lens.focus)
   Bench { shot, camera_place: (middle_of_garden + shot.viewpoint.subject).clamp(needed, farthest) }
@@ -74,6 +81,20 @@ pub fn Bench.value(self, control: Control) -> Int {
 }
 
 pub fn Bench.keep_framing(edit self, is_kept: Bool) {
+  claim never panics
+  claim terminates
+
+  // Turning it on focuses on Mabel, at the size that she has now. Nothing else changes.
+  spec before = old @shot
+  spec focus = if is_kept { before.viewpoint.subject } else { before.lens.focus }
+  claim @shot == Shot { ..before, lens: Lens { ..before.lens, focus } }
+  claim @camera_place == old @camera_place
+  claim if is_kept {
+    @framing == Framing { focal_length: before.lens.focal_length, distance: focus }
+  } else {
+    @framing is none
+  }
+
   if is_kept {
     @shot.lens.focus = @shot.viewpoint.subject
     @framing = Framing { focal_length: @shot.lens.focal_length, distance: @shot.viewpoint.subject }
@@ -86,6 +107,46 @@ pub fn Bench.keep_framing(edit self, is_kept: Bool) {
 pub fn Bench.adjusted(self, control: Control, value: Int) -> Bench? {
   claim never panics
   claim terminates
+
+  claim (result is not none) == @allows(control, value)
+
+  // The control gets its value, and the others keep theirs unless they're tied to it.
+  claim if result is some(after) { after.has_reached(control, value) }
+  claim if result is some(after) {
+    every other: Control {
+      @may_change(control, other) or after.value(other) == @value(other)
+    }
+  }
+
+  // Whatever is tied to what, the reader never loses the limit, f-number or sensor that she chose.
+  claim if result is some(after) {
+    (control == :limit or after.shot.limit == @shot.limit)
+      and (control == :opening or after.shot.lens.f_number == @shot.lens.f_number)
+      and (control == :sensor or after.shot.sensor == @shot.sensor)
+  }
+
+  // A thing stays on its spot in the garden, unless it's the one that is being moved.
+  claim if result is some(after) {
+    every thing: Thing {
+      control == mover(thing) or after.place(thing) == @place(thing)
+    }
+  }
+
+  // Only a walk moves the camera, and the focus then stays on its spot if the lens can reach it.
+  claim if result is some(after) {
+    stride = after.camera_place - @camera_place
+    if @is_walk(control) {
+      after.shot.lens.focus == max(closest, @shot.lens.focus + stride)
+    } else {
+      stride == 0
+    }
+  }
+
+  // The framing is let go just when the focus, the sensor or Mabel has really changed.
+  claim if result is some(after) {
+    is_spoiled = control is :focus | :sensor | :subject and value != @value(control)
+    if is_spoiled { after.framing is none } else { after.framing == @framing }
+  }
 
   // A zoom moves neither the camera nor anything else, unless the reader asked to keep her framing.
   claim if control == :focal_length and @framing is none {
@@ -125,6 +186,63 @@ pub fn Bench.adjusted(self, control: Control, value: Int) -> Bench? {
   // These change Mabel's size or blur her, so they let go of the framing.
   if control is :focus | :sensor | :subject and shot != @shot { framing = none }
   Bench { shot, camera_place: @camera_place, framing }
+}
+
+spec fn Bench.allows(self, control: Control, value: Int) -> Bool {
+  Viewpoint { flower, subject, tree } = @shot.viewpoint
+  match control {
+    :focus => closest <= value <= @camera_place
+    :opening => 14 <= value <= 220
+    :focal_length => @allows_lens(value)
+    :walk => {
+      kept = @framing else return @has_room_at(value)
+      closest <= value <= farthest
+        and @allows_lens((value * kept.focal_length).ceil_div(kept.distance))
+    }
+    :limit => 5 <= value <= 100
+    :sensor => 0 <= value < Sensor.all.size
+    :flower => closest <= value < subject
+    :subject => flower < value < tree
+    :tree => subject < value <= @camera_place
+  }
+}
+
+spec fn Bench.allows_lens(self, focal_length: Int) -> Bool {
+  if not (24 <= focal_length <= 200) { return false }
+  kept = @framing else return true
+  @has_room_at(focal_length * kept.distance / kept.focal_length)
+}
+
+// Whether the camera can stand this far from Mabel: clear of the hollyhock, and in the garden.
+spec fn Bench.has_room_at(self, distance: Int) -> Bool {
+  @place(:flower) + closest <= @place(:subject) + distance <= farthest
+}
+
+// How far a thing is from the far end of the garden.
+spec fn Bench.place(self, thing: Thing) -> Int { @camera_place - @shot.distance(thing) }
+
+// A walk that keeps a framing stops at the first whole focal length that takes it far enough.
+spec fn Bench.has_reached(self, control: Control, value: Int) -> Bool {
+  if control == :walk and @framing is some(kept) {
+    (@shot.lens.focal_length - 1) * kept.distance / kept.focal_length < value <= @value(:walk)
+  } else {
+    @value(control) == value
+  }
+}
+
+spec fn Bench.is_walk(self, control: Control) -> Bool {
+  control == :walk or (control == :focal_length and @framing is not none)
+}
+
+// Whether turning one control may change what another reads. Distances are read from the camera,
+// so a walk changes them all.
+spec fn Bench.may_change(self, turned: Control, other: Control) -> Bool {
+  turned == other or match other {
+    :opening | :limit | :sensor => false
+    :focal_length => turned == :walk and @framing is not none
+    :focus | :flower | :tree => @is_walk(turned)
+    :walk | :subject => @is_walk(turned) or turned == :subject
+  }
 }
 
 // Moves the camera to this distance from Mabel. The focus stays on the same spot in the garden, as
