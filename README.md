@@ -36,6 +36,7 @@ No proof covers what's drawn. Page tests read back the labels, figures, tables, 
 - A saying is true if it holds when just one control is changed. A difference of less than a tenth doesn't count. The reader's first answer stands until she clears them all.
 - The blur limit is measured on the sensor, and doesn't change by itself when the sensor does.
 - Walking keeps the focus on the same spot in the garden. Moving the focus or Mabel, or changing the sensor, turns off "Keep Mabel the same size".
+- If the reader has changed the framing, the essay's walk starts over from the first portrait, but keeps her blur limit.
 - The lens is ideal, with no diffraction, and the exposure never changes. The things are flat, and the horizon is unlabeled scenery.
 - Lights are painted as discs of their blur circle's width, or their own if that's larger. The rest gets a Gaussian blur of the same variance.
 - The garden is drawn to scale. The ray diagram and the three gauges aren't.

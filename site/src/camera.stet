@@ -50,12 +50,12 @@ pub fn zoom_in_place(focal_length: Int) {
 }
 
 // Walks until this lens frames Mabel as the first portrait does. If the reader's own changes have
-// put that out of reach, the walk starts over from that portrait.
+// put that out of reach, the walk starts over from that portrait, but she keeps her limit.
 pub fn walk_for_lens(focal_length: Int) {
   distance = focal_length * first_shot.viewpoint.subject / first_shot.lens.focal_length
   keep_framing(true)
   if @setup.adjusted(:focal_length, focal_length)?.value(:walk) != distance {
-    load(first_shot)
+    load(Shot { ..first_shot, limit: @setup.shot.limit })
     keep_framing(true)
   }
 

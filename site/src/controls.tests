@@ -57,3 +57,21 @@ test "the switch ties the lens to the walk, until the focus is moved or the came
   expect settings(tab) == "3 m | f/2 | 30 µm | 3 m | 100 mm | Full frame"
   expect not tab.is_checked(same_size)
 }
+
+test "the reader's opening, limit and sensor outlast every other control" {
+  tab = open_tab("/")
+  tab.type("Blur limit", "95")
+  tab.type("Sensor", "1")
+  tab.type("Opening", "24")
+  tab.type("Focus", "86")
+  tab.type("Focal length", "26")
+  tab.type("Distance to Mabel", "9")
+  for thing in ["the hollyhock", "Mabel", "the tree"] { tab.press_in("Move {thing}", "up") }
+  expect settings(tab) == "8 m | f/22 | 100 µm | 2.1 m | 50 mm | APS-C"
+
+  tab.click(same_size)
+  tab.press_in("The lens", "up")
+  tab.press_in("The photographer", "up")
+  tab.click(same_size)
+  expect settings(tab) == "2.184 m | f/22 | 100 µm | 2.184 m | 52 mm | APS-C"
+}

@@ -77,6 +77,18 @@ test "a walk starts over if a zoom has spoiled the framing, and otherwise keeps 
   expect settings(tab) == "1.5 m | f/2 | 30 µm | 1.5 m | 50 mm | Full frame"
 }
 
+test "the reader's limit outlasts the buttons that don't name one, even if a walk starts over" {
+  tab = open_tab("/")
+  tab.type("Blur limit", "95")
+  for button in ["Focus on the tree", "Narrow to f/22", "Walk back to 6 m", "Zoom out to 35 mm"] {
+    watch(tab, button)
+  }
+
+  expect settings(tab) == "6 m | f/22 | 100 µm | 6 m | 35 mm | Full frame"
+  watch(tab, "Walk in to 1.5 m")
+  expect settings(tab) == "1.5 m | f/2 | 100 µm | 1.5 m | 50 mm | Full frame"
+}
+
 test "a slider, the switch or the reset button stops a walk that's under way" {
   tab = open_tab("/")
   tab.click("Walk back to 6 m")
