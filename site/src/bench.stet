@@ -4,6 +4,7 @@ must not panic
 import ./optics { BlurLimit, Distance, FNumber, FocalLength, Lens, closest, farthest }
 import ./scene { Thing }
 import ./shot { Sensor, Shot, Viewpoint }
+import ./words
 
 pub table Control | label: Str {
   focus           | "Focus"
@@ -157,6 +158,13 @@ pub fn Bench.adjusted(self, control: Control, value: Int) -> Bench? {
     after.shot.lens.focal_length == value
       and after.shot.viewpoint == @shot.viewpoint
       and after.camera_place == @camera_place
+  }
+
+  // If a zoom leaves the camera where it was, the page names the same overlaps as before.
+  claim if control == :focal_length
+      and result is some(after)
+      and after.camera_place == @camera_place {
+    words.overlaps(after.shot) == words.overlaps(@shot)
   }
 
   var shot = copy @shot

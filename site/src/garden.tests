@@ -55,3 +55,16 @@ test "a tree that's brought right up to Mabel goes behind the hollyhock too" {
   reading.drag(tab, "#garden", (128.0, 150.0), (600.0, 150.0))
   expect tab.has_text(css("#picture"), "the hollyhock overlaps the tree")
 }
+
+test "no zoom changes the caption, even when all three things overlap" {
+  tab = open_tab("/")
+  reading.drag(tab, "#garden", (128.0, 150.0), (600.0, 150.0))
+  for focal_length in 24..=200 by 16 {
+    tab.type("Focal length", "{focal_length - 24}")
+    expect settings(tab) == "3 m | f/2 | 30 µm | 3 m | {focal_length} mm | Full frame"
+    expect tab.texts(css("#picture figcaption")) == [
+      "From here, the hollyhock overlaps Mabel, and the hollyhock overlaps the tree, "
+        + "and Mabel overlaps the tree.",
+    ]
+  }
+}

@@ -3,6 +3,7 @@ import ./lights { Light }
 import ./outline { eye_level }
 import ./scene { Thing }
 import ./shot { Shot }
+import ./words
 
 const width = 600.0
 const height = 400.0
@@ -11,13 +12,12 @@ const height = 400.0
 // `framed`, it outlines what that shot takes in, if it's a narrower view from the same spot.
 pub view Photo(shot: Shot, number: Int, framed: Shot? = none) {
   live units_a_millimeter = width / F64(shot.sensor.width)
-  live description = Thing.all.map(thing => "{thing.phrase} is {shot.label(thing)}").join(", ")
 
   <svg
     class="photo"
     viewBox="{-width / 2.0} {-height / 2.0} {width} {height}"
     role="img"
-    aria-label="A picture in which {@description}"
+    aria-label="A picture in which {words.description(shot)}"
   >
     <Layer
       name="horizon"

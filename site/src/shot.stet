@@ -35,17 +35,41 @@ pub fn portrait(focal_length: FocalLength, f_number: FNumber, distance: Distance
   }
 }
 
-pub fn Shot.distance(self, thing: Thing) -> Distance { @viewpoint.distance(thing) }
+pub fn Shot.distance(self, thing: Thing) -> Distance {
+  claim never panics
+  claim terminates
+  claim result == [@viewpoint.flower, @viewpoint.subject, @viewpoint.tree][Int(thing)]
 
-pub fn Shot.blur(self, thing: Thing) -> Int { @lens.blur(@distance(thing)) }
+  @viewpoint.distance(thing)
+}
 
-pub fn Shot.is_sharp(self, thing: Thing) -> Bool { @lens.is_sharp(@distance(thing), @limit) }
+// The width that the page gives for a thing's blur circle: the fewest microns that it fits in.
+pub fn Shot.blur(self, thing: Thing) -> Int {
+  claim never panics
+  claim terminates
+  claim optics.lands_within(@lens, @distance(thing), result)
+    and not optics.lands_within(@lens, @distance(thing), result - 1)
+
+  @lens.blur(@distance(thing))
+}
+
+pub fn Shot.is_sharp(self, thing: Thing) -> Bool {
+  claim never panics
+  claim terminates
+  claim result == optics.lands_within(@lens, @distance(thing), @limit)
+
+  // Nothing sharp stands outside the green zone, and nothing blurred stands inside it.
+  claim result == @sharp_zone().has(@distance(thing))
+
+  @lens.is_sharp(@distance(thing), @limit)
+}
 
 // The word that the page puts beside a thing.
 pub fn Shot.label(self, thing: Thing) -> Text {
   claim never panics
   claim terminates
   claim (result == "sharp") == optics.lands_within(@lens, @distance(thing), @limit)
+  claim result == "sharp" or result == "blurred"
 
   // The reader never sees a word that the number beside it contradicts, and what she has focused
   // on is never called blurred.

@@ -20,7 +20,31 @@ pub fn extent(zone: Zone) -> Text {
   "{meters(zone.near)} to {zone.far.map(far => meters(far)) else "the horizon"}"
 }
 
+// What a screen reader is told about a picture.
+pub fn description(shot: Shot) -> Text {
+  claim never panics
+  claim terminates
+  claim result
+    == "the hollyhock is {shot.label(:flower)}, Mabel is {shot.label(:subject)}, "
+      + "the tree is {shot.label(:tree)}"
+
+  Thing.all.map(thing => "{thing.phrase} is {shot.label(thing)}").join(", ")
+}
+
 pub fn sharp_things(shot: Shot) -> Text {
+  claim never panics
+  claim terminates
+  claim result == match (shot.is_sharp(:flower), shot.is_sharp(:subject), shot.is_sharp(:tree)) {
+    (false, false, false) => "nothing is sharp"
+    (true, false, false) => "only the hollyhock is sharp"
+    (false, true, false) => "only Mabel is sharp"
+    (false, false, true) => "only the tree is sharp"
+    (true, true, false) => "the hollyhock and Mabel are sharp"
+    (true, false, true) => "the hollyhock and the tree are sharp"
+    (false, true, true) => "Mabel and the tree are sharp"
+    (true, true, true) => "all three are sharp"
+  }
+
   match Thing.all.filter(thing => shot.is_sharp(thing)) {
     [] => "nothing is sharp"
     [one] => "only {one.phrase} is sharp"
@@ -29,12 +53,41 @@ pub fn sharp_things(shot: Shot) -> Text {
   }
 }
 
-const pairs: List<(Thing, Thing)> = [(:flower, :subject), (:flower, :tree), (:subject, :tree)]
-
 pub fn overlaps(shot: Shot) -> Text {
-  found = pairs.filter(((near, far)) => shot.overlaps(near, far))
-  if found.is_empty() { return "nothing overlaps" }
-  found.map(((near, far)) => "{near.phrase} overlaps {far.phrase}").join(", and ")
+  claim never panics
+  claim terminates
+  claim result
+    == match (
+      shot.overlaps(:flower, :subject),
+      shot.overlaps(:flower, :tree),
+      shot.overlaps(:subject, :tree),
+    ) {
+      (false, false, false) => "nothing overlaps"
+      (true, false, false) => "the hollyhock overlaps Mabel"
+      (false, true, false) => "the hollyhock overlaps the tree"
+      (false, false, true) => "Mabel overlaps the tree"
+      (true, true, false) => "the hollyhock overlaps Mabel, and the hollyhock overlaps the tree"
+      (true, false, true) => "the hollyhock overlaps Mabel, and Mabel overlaps the tree"
+      (false, true, true) => "the hollyhock overlaps the tree, and Mabel overlaps the tree"
+      (true, true, true) => "the hollyhock overlaps Mabel, and the hollyhock overlaps the tree, and Mabel overlaps the tree"
+    }
+
+  var text = ""
+  add_overlap(edit text, shot, :flower, :subject)
+  add_overlap(edit text, shot, :flower, :tree)
+  add_overlap(edit text, shot, :subject, :tree)
+  if text.is_empty() { "nothing overlaps" } else { text }
+}
+
+fn add_overlap(edit text: Text, shot: Shot, near: Thing, far: Thing) {
+  if not shot.overlaps(near, far) { return }
+  if not text.is_empty() { text.add(", and ") }
+  text.add("{near.phrase} overlaps {far.phrase}")
+}
+
+pub proof fn only_the_viewpoint_decides_the_caption(one: Shot, other: Shot) {
+  require one.viewpoint == other.viewpoint
+  claim overlaps(one) == overlaps(other)
 }
 
 // Writes a count of thousandths as a decimal, with no zeros at the end of its fraction.

@@ -1,0 +1,55 @@
+import random
+import test_tabs { BrowserTab, css, open_tab }
+
+with test_tabs
+
+// The number in a reading such as "3.1 m", "f/2.8" or "1,150 µm circle,".
+fn figure(text: Str) -> F64 {
+  text.replace("f/", "").replace(",", "").cut(' ').0.to_float() else panic("{text} has no number")
+}
+
+fn slider(tab: BrowserTab, label: Str) -> F64 {
+  figure(tab.attribute(label, "aria-valuetext") else panic("{label} has no reading"))
+}
+
+// Works out a thing's circle as a reader could, from nothing but the figures on the page, and
+// checks all that the page says of it. Returns whether it's sharp.
+fn check_readout(tab: BrowserTab, name: Str, phrase: Str) -> Bool {
+  [circle, distance] = tab.texts(css(".readout.thing-{name} small span")).map(text => figure(text))
+    else panic("{name} doesn't have two figures")
+  (focal_length, focus) = (slider(tab, "Focal length") / 1000.0, slider(tab, "Focus"))
+  opening = focal_length / slider(tab, "Opening")
+  sensor = 1.0 / (1.0 / focal_length - 1.0 / focus)
+  image = 1.0 / (1.0 / focal_length - 1.0 / distance)
+  microns = 1e6 * opening * (sensor - image).abs() / image
+  expect circle == (microns - 1e-9).ceil()
+
+  is_sharp = circle <= slider(tab, "Blur limit")
+  word = if is_sharp { "sharp" } else { "blurred" }
+  expect tab.texts(css(".readout.thing-{name} .label")) == [word]
+  expect (tab.count(css(".readout.thing-{name} .sharp")) == 1) == is_sharp
+  expect tab.name_of(css("#picture .photo")).contains("{phrase} is {word}")
+  judgment = tab.texts(css(".judgment"))[0]
+  expect (judgment.contains(phrase) or judgment.contains("all three")) == is_sharp
+  is_sharp
+}
+
+test "the labels agree with the sliders, wherever a reader puts them" {
+  set_time_limit(120s)
+  tab = open_tab("/")
+  var rng = random.new(1), seen = Set<(Text, Bool)>()
+  for _ in 0..8 {
+    for label in ["Focus", "Opening", "Blur limit", "Distance to Mabel", "Focal length", "Sensor"] {
+      last = tab.attribute(label, "max")?.to_int() else panic("{label} has no last notch")
+      tab.type(label, "{rng.below(last + 1)}")
+      for (name, phrase) in [
+        ("flower", "the hollyhock"), ("subject", "Mabel"), ("tree", "the tree"),
+      ] {
+        seen.add((name, check_readout(tab, name, phrase)))
+      }
+    }
+  }
+
+  // Each thing has been both sharp and blurred.
+  expect seen.size == 6
+}
