@@ -1,15 +1,34 @@
 // How quantities are written. Lengths aren't rounded, so two that differ never look the same.
 must not panic
 
+import ./numerals { Amount, amount_in, read_number, thousandths, whole, with_unit }
 import ./optics { FNumber, Zone }
 import ./scene { Thing }
 import ./shot { Shot }
 
-pub fn meters(millimeters: Int) -> Text { "{thousandths(millimeters)} m" }
+pub fn meters(millimeters: Amount) -> Text {
+  claim never panics
+  claim terminates
+  claim amount_in(result, "m") == millimeters
 
-pub fn microns(count: Int) -> Text { "{count.with_commas()} µm" }
+  with_unit(thousandths(millimeters), "m")
+}
 
-pub fn f_stop(tenths: FNumber) -> Text { "f/{thousandths(100 * tenths)}" }
+pub fn microns(count: Int) -> Text {
+  claim never panics
+  claim terminates
+  claim amount_in(result, "µm") == 1000 * count
+
+  with_unit(whole(count), "µm")
+}
+
+pub fn f_stop(tenths: FNumber) -> Text {
+  claim never panics
+  claim terminates
+  claim result.starts_with("f/") and read_number(result.bytes[2..]) == 100 * tenths
+
+  "f/{thousandths(100 * tenths)}"
+}
 
 pub fn depth(zone: Zone) -> Text {
   millimeters = zone.depth() else return "endless"
@@ -88,15 +107,6 @@ fn add_overlap(edit text: Text, shot: Shot, near: Thing, far: Thing) {
 pub proof fn only_the_viewpoint_decides_the_caption(one: Shot, other: Shot) {
   require one.viewpoint == other.viewpoint
   claim overlaps(one) == overlaps(other)
-}
-
-// Writes a count of thousandths as a decimal, with no zeros at the end of its fraction.
-fn thousandths(count: Int) -> Text {
-  (whole, rest) = ((count / 1000).with_commas(), count % 1000)
-  if rest == 0 { return whole }
-  if rest % 100 == 0 { return "{whole}.{rest / 100}" }
-  if rest % 10 == 0 { return "{whole}.{(rest / 10).zero_pad(2)}" }
-  "{whole}.{rest.zero_pad(3)}"
 }
 
 expect [3000, 2300, 3053, 400].map(meters) == ["3 m", "2.3 m", "3.053 m", "0.4 m"]
