@@ -1,6 +1,7 @@
 // Which settings differ between two pictures, and which are held constant.
 must not panic
 
+import ./numerals { amount_in, read_number }
 import ./shot { Sensor, Shot }
 import ./words
 
@@ -19,6 +20,18 @@ pub table Setting | label: Str {
 }
 
 pub fn Setting.value(self, shot: Shot) -> Int {
+  claim never panics
+  claim terminates
+
+  // The opening is f / N wide, and the view w d (s − f) / (f s) for a sensor of width w and Mabel
+  // at d. They're rounded down, to the micron and the millimeter.
+  spec f = shot.lens.focal_length
+  spec s = shot.lens.focus
+  claim if self == :opening { is_rounded_down(result, 10_000 * f, shot.lens.f_number) }
+  claim if self == :framing {
+    is_rounded_down(result, shot.sensor.width * shot.viewpoint.subject * (s - f), f * s)
+  }
+
   (lens, viewpoint) = (shot.lens, shot.viewpoint)
   match self {
     :focal_length => lens.focal_length
@@ -35,16 +48,43 @@ pub fn Setting.value(self, shot: Shot) -> Int {
   }
 }
 
+spec fn is_rounded_down(quotient: Int, dividend: Int, divisor: Int) -> Bool {
+  quotient * divisor <= dividend < (quotient + 1) * divisor
+}
+
 pub fn Setting.reading(self, shot: Shot) -> Text {
+  claim never panics
+  claim terminates
+
+  // It reads back as what the shot really has, in the unit that it names.
+  claim match self {
+    :focal_length => amount_in(result, "mm") == 1000 * shot.lens.focal_length
+    :f_number =>
+      result.starts_with("f/") and read_number(result.bytes[2..]) == 100 * shot.lens.f_number
+    :distance => amount_in(result, "m") == shot.viewpoint.subject
+    :focus => amount_in(result, "m") == shot.lens.focus
+    :flower_gap => amount_in(result, "m") == shot.viewpoint.subject - shot.viewpoint.flower
+    :tree_gap => amount_in(result, "m") == shot.viewpoint.tree - shot.viewpoint.subject
+    :sensor => result == shot.sensor.label
+    :limit => amount_in(result, "µm") == 1000 * shot.limit
+    :opening => amount_in(result, "mm") == @value(shot)
+    :framing => amount_in(result, "m") == @value(shot)
+  }
+
   value = @value(shot)
   match self {
-    :focal_length => "{value} mm"
+    :focal_length => words.millimeters(1000 * value)
     :f_number => words.f_stop(value)
     :distance | :focus | :flower_gap | :tree_gap | :framing => words.meters(value)
     :sensor => shot.sensor.label
     :limit => words.microns(value)
-    :opening => "{(F64(value) / 1000.0).to_fixed(1)} mm"
+    :opening => words.millimeters(value)
   }
+}
+
+// No difference is lost in the writing, and none is made up.
+pub proof fn readings_differ_just_when_values_do(setting: Setting, a: Shot, b: Shot) {
+  claim (setting.reading(a) == setting.reading(b)) == (setting.value(a) == setting.value(b))
 }
 
 pub fn differences(a: Shot, b: Shot) -> List<Setting> {

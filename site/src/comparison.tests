@@ -14,8 +14,11 @@ test "moving only the hollyhock, or only the tree, is listed" {
 }
 
 test "a setting that differs is written differently" (a: Shot, b: Shot) {
-  for setting in differences(a, b) {
-    // The opening's width follows from two other settings, and is shown rounded.
-    if setting != :opening { expect setting.reading(a) != setting.reading(b) }
-  }
+  for setting in differences(a, b) { expect setting.reading(a) != setting.reading(b) }
+}
+
+test "openings that differ by less than a tenth of a millimeter are written differently" {
+  (a, b) = (portrait(100, 45, 3000), portrait(71, 32, 3000))
+  expect differences(a, b).has(:opening)
+  expect Setting.opening.reading(a) == "22.222 mm" and Setting.opening.reading(b) == "22.187 mm"
 }

@@ -4,10 +4,9 @@ must not panic
 pub type Amount = Int where it >= 0
 
 pub fn with_unit(number: Str, unit: Str) -> Text {
-  proved require not number.bytes.has(' ')
   claim never panics
   claim terminates
-  claim amount_in(result, unit) == read_number(number)
+  claim if not number.bytes.has(' ') { amount_in(result, unit) == read_number(number) }
 
   proof cut_join(number, ' ', unit)
   "{number} {unit}"

@@ -36,7 +36,7 @@ test "a comparison lists what differs, and then all the rest" {
     "Mabel to tree: 6 m",
     "Sensor: Full frame",
     "Blur limit: 30 µm",
-    "Opening's width: 25.0 mm",
+    "Opening's width: 25 mm",
     "View's width at Mabel: 1.044 m",
   ]
 

@@ -14,6 +14,14 @@ pub fn meters(millimeters: Amount) -> Text {
   with_unit(thousandths(millimeters), "m")
 }
 
+pub fn millimeters(count_of_microns: Amount) -> Text {
+  claim never panics
+  claim terminates
+  claim amount_in(result, "mm") == count_of_microns
+
+  with_unit(thousandths(count_of_microns), "mm")
+}
+
 pub fn microns(count: Int) -> Text {
   claim never panics
   claim terminates
