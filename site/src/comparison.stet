@@ -1,6 +1,7 @@
 // Which settings differ between two pictures, and which are held constant.
 must not panic
 
+import fields
 import ./numerals { amount_in, read_number }
 import ./shot { Sensor, Shot }
 import ./words
@@ -117,4 +118,26 @@ pub fn constants(a: Shot, b: Shot) -> List<Setting> {
   claim every setting: Setting { result.has(setting) != differences(a, b).has(setting) }
 
   Setting.all.filter(setting => setting.value(a) == setting.value(b))
+}
+
+// A row of the table that the reader sees.
+pub data Change { setting: Text, a: Text, b: Text }
+pub Change is fields.Fields
+
+pub fn changes(a: Shot, b: Shot) -> List<Change> {
+  claim never panics
+  claim terminates
+
+  // Each setting that differs has a row, with each picture's own value, and there are no others.
+  spec listed = differences(a, b)
+  claim result.size == listed.size
+  claim every i, setting in listed {
+    result[i] == Change { setting: setting.label, a: setting.reading(a), b: setting.reading(b) }
+  }
+
+  // No row hides its difference by saying the same thing twice.
+  claim every change in result { change.a != change.b }
+
+  differences(a, b)
+    .map(setting => Change { setting: setting.label, a: setting.reading(a), b: setting.reading(b) })
 }

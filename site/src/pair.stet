@@ -1,5 +1,4 @@
 // One trial of a saying: its two pictures, what was measured, and every setting of both.
-import fields
 import extra/data_table
 import ./comparison
 import ./photo { Photo }
@@ -53,9 +52,6 @@ view Print(letter: Str, trial: Trial, shot: Shot, other: Shot, number: Int, on.b
   </figure>
 }
 
-data Change { setting: Text, a: Text, b: Text }
-Change is fields.Fields
-
 const columns = [
   data_table.column("setting", "What differs", sortable: false),
   data_table.column("a", "A", sortable: false, numeric: true),
@@ -63,12 +59,7 @@ const columns = [
 ]
 
 view Ledger(trial: Trial) {
-  live changes = comparison.differences(trial.a, trial.b).map(setting => Change {
-    setting: setting.label,
-    a: setting.reading(trial.a),
-    b: setting.reading(trial.b),
-  })
-
+  live changes = comparison.changes(trial.a, trial.b)
   live table = data_table.table(@changes, change => change.setting, columns)
 
   <div class="ledger">

@@ -26,3 +26,16 @@ pub fn drag(tab: BrowserTab, drawing: Str, from: (F64, F64), to: (F64, F64)) {
   tab.point_at(css(drawing), to.0, to.1)
   tab.pointer_up()
 }
+
+// The number in a reading such as "3.1 m", "f/2.8" or "1,150 µm circle,".
+pub fn figure(text: Str) -> F64 {
+  text.replace("f/", "").replace(",", "").cut(' ').0.to_float() else panic("{text} has no number")
+}
+
+// A blur circle in whole microns, from lengths in meters. It goes by similar triangles behind the
+// lens, and shares nothing with the page's code.
+pub fn blur_circle(focal_length: F64, f_number: F64, focus: F64, distance: F64) -> F64 {
+  sensor = 1.0 / (1.0 / focal_length - 1.0 / focus)
+  image = 1.0 / (1.0 / focal_length - 1.0 / distance)
+  (1e6 * focal_length / f_number * (sensor - image).abs() / image - 1e-9).ceil()
+}

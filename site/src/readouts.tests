@@ -1,12 +1,8 @@
 import random
 import test_tabs { BrowserTab, css, open_tab }
+import ./reading { blur_circle, figure }
 
 with test_tabs
-
-// The number in a reading such as "3.1 m", "f/2.8" or "1,150 µm circle,".
-fn figure(text: Str) -> F64 {
-  text.replace("f/", "").replace(",", "").cut(' ').0.to_float() else panic("{text} has no number")
-}
 
 fn slider(tab: BrowserTab, label: Str) -> F64 {
   figure(tab.attribute(label, "aria-valuetext") else panic("{label} has no reading"))
@@ -17,12 +13,8 @@ fn slider(tab: BrowserTab, label: Str) -> F64 {
 fn check_readout(tab: BrowserTab, name: Str, phrase: Str) -> Bool {
   [circle, distance] = tab.texts(css(".readout.thing-{name} small span")).map(text => figure(text))
     else panic("{name} doesn't have two figures")
-  (focal_length, focus) = (slider(tab, "Focal length") / 1000.0, slider(tab, "Focus"))
-  opening = focal_length / slider(tab, "Opening")
-  sensor = 1.0 / (1.0 / focal_length - 1.0 / focus)
-  image = 1.0 / (1.0 / focal_length - 1.0 / distance)
-  microns = 1e6 * opening * (sensor - image).abs() / image
-  expect circle == (microns - 1e-9).ceil()
+  (focal_length, f_number) = (slider(tab, "Focal length"), slider(tab, "Opening"))
+  expect circle == blur_circle(focal_length / 1000.0, f_number, slider(tab, "Focus"), distance)
 
   is_sharp = circle <= slider(tab, "Blur limit")
   word = if is_sharp { "sharp" } else { "blurred" }

@@ -20,6 +20,15 @@ test "a trial holds constant what it says, and shows each change as a change" (s
   }
 }
 
+test "a width that's listed as constant is the same before it's rounded" (saying: Saying) {
+  for trial in saying.trials() {
+    held = comparison.constants(trial.a, trial.b)
+    expect held.has(:opening) == trial.a.lens.opening().is_near(trial.b.lens.opening(), 1e-9)
+    expect held.has(:framing)
+      == trial.a.field_width(:subject).is_near(trial.b.field_width(:subject), 1e-9)
+  }
+}
+
 test "the hyperfocal distances that the last lesson quotes are right" {
   for (taken, quoted) in [(thirds[1].a, 10_500), (thirds[1].b, 5300)] {
     expect Lens { ..taken.lens, focus: quoted }.sharp_zone(30).far is none
