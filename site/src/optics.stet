@@ -17,7 +17,8 @@ pub type BlurLimit = Int where 5 <= it <= 100
 
 pub data Lens { focal_length: FocalLength, f_number: FNumber, focus: Distance }
 
-// The distances that are sharp, including both ends. With no far end, it reaches the horizon.
+// The whole millimeters that are sharp, including both ends, so the true ends are rounded inward.
+// With no far end, it reaches the horizon.
 pub data Zone { near: Int, far: Int? } where 0 < near and near <= (far else near)
 
 // Whether the light from a point at `distance` lands within a circle of this width. With focal
@@ -80,8 +81,43 @@ pub spec fn Zone.has(self, distance: Int) -> Bool {
   @near <= distance and distance <= (@far else distance)
 }
 
-// The depth of field, or none if it has no end.
-pub fn Zone.depth(self) -> Int? { (try @far) - @near }
+// The depth of field between the rounded ends, or none if it has no end.
+pub fn Zone.depth(self) -> Int? {
+  claim never panics
+  claim terminates
+  claim if result is some(depth) { @far == @near + depth } else { @far is none }
+
+  (try @far) - @near
+}
+
+// Rounding the ends never promises depth that isn't there, and loses less than 2 mm. With
+// h = f² / (N c) for a limit of c, the true depth is 2 h s (s − f) / (h² − (s − f)²), and it's
+// endless once s − f reaches h. Here h and s − f are both multiplied by N c.
+pub proof fn depth_is_short_by_less_than_2_mm(lens: Lens, limit: BlurLimit) {
+  spec h = 10_000 * lens.focal_length * lens.focal_length
+  spec reach = limit * lens.f_number * (lens.focus - lens.focal_length)
+  claim (lens.sharp_zone(limit).depth() is none) == (reach >= h)
+  claim if lens.sharp_zone(limit).depth() is some(depth) {
+    divisor = h * h - reach * reach
+    depth * divisor <= 2 * h * lens.focus * reach < (depth + 2) * divisor
+  }
+
+  zone = lens.sharp_zone(limit)
+  if zone.far is some(far) { subtract_rounded_ends(h, reach, lens.focus, zone.near, far) }
+}
+
+// The true ends are h s / (h ± reach), and this puts them over one divisor.
+proof fn subtract_rounded_ends(h: Int, reach: Int, focus: Int, near: Int, far: Int) {
+  require 0 < reach < h
+  require (near - 1) * (h + reach) < h * focus <= near * (h + reach)
+  require far * (h - reach) <= h * focus < (far + 1) * (h - reach)
+
+  spec divisor = h * h - reach * reach
+  claim (far - near) * divisor <= 2 * h * focus * reach < (far - near + 2) * divisor
+
+  prove (near - 1) * divisor < h * focus * (h - reach) <= near * divisor
+  prove far * divisor <= h * focus * (h + reach) < (far + 1) * divisor
+}
 
 // The width of the hole that the light comes through.
 pub fn Lens.opening(self) -> F64 { 10.0 * F64(@focal_length) / F64(@f_number) }

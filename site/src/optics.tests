@@ -20,6 +20,11 @@ test "the zone reaches the horizon from the hyperfocal distance on" {
   expect Lens { ..lens, focus: 5049 }.sharp_zone(50).far is not none
 }
 
+test "a zone that's thinner than a millimeter is just the focus" {
+  zone = Lens { focal_length: 200, f_number: 14, focus: 400 }.sharp_zone(5)
+  expect zone == Zone { near: 400, far: 400 } and zone.depth() == 0
+}
+
 // Follows one ray from a point on the axis, by the rim of the opening, to the sensor. It returns
 // how far from the axis the ray lands, and shares no formula with the code.
 fn trace_rim_ray(lens: Lens, distance: Int) -> F64 {

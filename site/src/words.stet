@@ -39,11 +39,27 @@ pub fn f_stop(tenths: FNumber) -> Text {
 }
 
 pub fn depth(zone: Zone) -> Text {
-  millimeters = zone.depth() else return "endless"
-  if millimeters < 1000 { "{thousandths(100 * millimeters)} cm" } else { meters(millimeters) }
+  claim never panics
+  claim terminates
+  claim if zone.depth() is some(length) {
+    amount_in(result, "m") == length or amount_in(result, "cm") == 100 * length
+  } else {
+    result == "endless"
+  }
+
+  length = zone.depth() else return "endless"
+  if length < 1000 { with_unit(thousandths(100 * length), "cm") } else { meters(length) }
 }
 
 pub fn extent(zone: Zone) -> Text {
+  claim never panics
+  claim terminates
+  claim if zone.far is some(far) {
+    result == "{meters(zone.near)} to {meters(far)}"
+  } else {
+    result == "{meters(zone.near)} to the horizon"
+  }
+
   "{meters(zone.near)} to {zone.far.map(far => meters(far)) else "the horizon"}"
 }
 
