@@ -12,16 +12,21 @@ pub table Prediction | label: Str {
   third_in_front     | "Sharp zone in front of the focus"
 }
 
-// A change has to be at least this large before anyone at the club would notice it.
-const noticeable = 1.1
+// It takes at least a tenth more before anyone at the club would notice. A float can't hold 1.1,
+// so this multiplies by whole numbers.
+fn is_noticeably_more(larger: F64, smaller: F64) -> Bool {
+  larger > smaller and 10.0 * larger >= 11.0 * smaller
+}
 
 // Whether the prediction comes true, going from picture `a` to picture `b`.
 pub fn Prediction.holds(self, a: Shot, b: Shot) -> Bool {
   (before, after) = (@measure(a), @measure(b))
   match self {
-    :more_blur | :less_detail | :more_depth | :looming_tree => after > noticeable * before
-    :less_depth => before > noticeable * after
-    :third_in_front => [before, after].all(share => 1.0 / noticeable < 3.0 * share < noticeable)
+    :more_blur | :less_detail | :more_depth | :looming_tree => is_noticeably_more(after, before)
+    :less_depth => is_noticeably_more(before, after)
+    :third_in_front => [before, after].all(
+      share => not is_noticeably_more(3.0 * share, 1.0) and not is_noticeably_more(1.0, 3.0 * share)
+    )
   }
 }
 

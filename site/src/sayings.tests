@@ -35,3 +35,26 @@ test "the hyperfocal distances that the last lesson quotes are right" {
     expect Lens { ..taken.lens, focus: quoted - 50 }.sharp_zone(30).far is not none
   }
 }
+
+// The depth in front of the focus and in all, by the textbook's formulas and with no rounding.
+fn exact_depths(taken: Shot) -> (F64, F64) {
+  (f, s) = (F64(taken.lens.focal_length), F64(taken.lens.focus))
+  hyperfocal = f * f / (F64(taken.lens.f_number) / 10.0 * F64(taken.limit) / 1000.0) + f
+  near = s * (hyperfocal - f) / (hyperfocal + s - 2.0 * f)
+  far = if s < hyperfocal { s * (hyperfocal - f) / (hyperfocal - s) } else { F64.infinity() }
+  (s - near, far - near)
+}
+
+test "no verdict depends on how the sharp zone is rounded" (saying: Saying) {
+  for trial in saying.trials() {
+    (a, b) = (exact_depths(trial.a), exact_depths(trial.b))
+    exact = match trial.prediction {
+      :more_depth => b.1 >= 1.1 * a.1
+      :less_depth => a.1 >= 1.1 * b.1
+      :third_in_front => [a, b].all(((front, depth)) => 1.0 / 1.1 < 3.0 * front / depth < 1.1)
+      :more_blur | :less_detail | :looming_tree => continue
+    }
+
+    expect trial.holds() == exact
+  }
+}
