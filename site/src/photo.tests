@@ -32,6 +32,24 @@ test "Mabel's coat is cut to the outline that overlaps are worked out from" with
   expect coat == [-205.0, 560.0, 410.0, 850.0, 125.0]
 }
 
+test "each thing is painted in its own layer, and cut to the whole of its own outline"
+    with test_tabs {
+  tab = open_tab("/")
+  for thing in Thing.all {
+    name = thing.name
+    expect tab.attribute(css("#picture .layer-{name} .paint > use"), "href") == "#art-{name}"
+    expect tab.attribute(css("#art-{name}"), "clip-path") == "url(#outline-{name})"
+    expect tab.count(css("#outline-{name} > *")) == thing.outline().size
+    for i, shape in thing.outline() {
+      [x, y, across, upward, radius] = ["x", "y", "width", "height", "rx"].map(
+        attribute => number(tab, "#outline-{name} rect:nth-child({i + 1})", attribute)
+          .to_int_clamped()
+      ) else panic("there are five")
+      expect outline.box(x, y, x + across, y + upward, radius) == shape
+    }
+  }
+}
+
 test "no light hangs outside its thing" (thing: Thing) {
   for light in lights.on_thing(thing) {
     spot = outline.disc(light.x.to_int_clamped(), light.y.to_int_clamped(), 0)
