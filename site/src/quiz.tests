@@ -117,6 +117,18 @@ test "two tabs keep each other's answers" {
   expect one.is_visible("You've judged 2 of 6.") and other.is_visible("You've judged 2 of 6.")
 }
 
+test "the first answer stands, even in a tab that hasn't heard of it yet" {
+  tab = open_tab("/")
+  say(tab, :thirds, "True")
+  saved = tab.stored(:local, "answers")
+  tab.click("Clear my answers")
+
+  // Another tab gives that answer, while this one is frozen.
+  tab.store(:local, "answers", saved else panic("nothing was saved"), is_heard: false)
+  say(tab, :thirds, "False")
+  expect tab.texts(css(".choices [aria-pressed=true]")) == ["True"]
+}
+
 test "the sayings still open when nothing can be saved" {
   tab = open_tab("/")
   tab.set_storage_full(true)
