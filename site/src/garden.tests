@@ -24,6 +24,20 @@ test "the green band covers the sharp distances, and the wedge what the picture 
   expect number(tab, ".zone", "x") == 0.0 and labels(tab) == "sharp sharp sharp"
 }
 
+test "the green band and both figures for the depth follow the reader's limit" {
+  tab = open_tab("/")
+  tab.type("Blur limit", "95")
+
+  // The true ends are 3 m / 1.058 and 3 m / 0.942.
+  expect tab.has_text(
+    css("#zone"),
+    "Sharp from 2.836 m to 3.184 m, so the depth of field is 34.8 cm.",
+  )
+  expect number(tab, ".zone", "x").is_near(632.0 - 3.184 * 56.0, 1e-6)
+  expect number(tab, ".zone", "width").is_near(0.348 * 56.0, 1e-6)
+  expect tab.texts(css("#walk-figures dd")) == ["1,150 µm", "10.0 cm", "34.8 cm"]
+}
+
 test "the focus can be dragged to the tree, and the tree dragged out of it" {
   tab = open_tab("/")
   reading.drag(tab, "#garden", (464.0, 16.0), (128.0, 16.0))

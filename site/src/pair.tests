@@ -75,7 +75,7 @@ fn check_ledger(tab: BrowserTab, a: [Str], b: [Str]) {
 fn check_picture(tab: BrowserTab, print: Str, listed: [Str]) {
   [millimeters, f_number, subject, focus, flower_gap, tree_gap] =
     listed[..6].map(text => figure(text)) else panic("a setting is missing")
-  focal_length = millimeters / 1000.0
+  (focal_length, limit) = (millimeters / 1000.0, figure(listed[7]))
   units_a_millimeter = 600.0 / (if listed[6] == "Half size" { 18.0 } else { 36.0 })
   sensor_distance = 1.0 / (1.0 / focal_length - 1.0 / focus)
   description = tab.name_of(css("{print} .photo"))
@@ -93,10 +93,23 @@ fn check_picture(tab: BrowserTab, print: Str, listed: [Str]) {
     softness = number(tab, "{layer} filter:first-child > *", "stdDeviation")
     expect softness.is_near(circle / 1000.0 * units_a_millimeter / 4.0, 1e-6)
 
-    is_sharp = circle <= figure(listed[7])
+    is_sharp = circle <= limit
     expect description.contains("{phrase} is sharp") == is_sharp
     expect (caption.contains(phrase) or caption.contains("all three")) == is_sharp
   }
+
+  // Each end of the green zone is sharp, and a millimeter beyond it isn't.
+  ends = caption.words().list().filter_map(word => word.to_float())
+  (near, far) = (ends[0], if caption.contains("to the horizon") { F64.infinity() } else { ends[1] })
+  for (inside, outside) in [(near, near - 0.001), (far, far + 0.001)] {
+    expect blur_circle(focal_length, f_number, focus, inside) <= limit
+    if outside.is_finite() {
+      expect blur_circle(focal_length, f_number, focus, outside) > limit
+    }
+  }
+
+  expect number(tab, "{print} .band", "x").is_near(max(0.0, 384.0 - 30.0 * far), 1e-6)
+  expect number(tab, "{print} .band", "width").is_near(min(384.0, 30.0 * far) - 30.0 * near, 1e-6)
 }
 
 test "every pair lists all ten settings of both pictures, and is painted with them" {
