@@ -8,7 +8,6 @@ pub fn with_unit(number: Str, unit: Str) -> Text {
   claim terminates
   claim if not number.bytes.has(' ') { amount_in(result, unit) == read_number(number) }
 
-  proof cut_join(number, ' ', unit)
   "{number} {unit}"
 }
 
@@ -18,8 +17,6 @@ pub fn whole(count: Int) -> Text {
   claim read_number(result) == 1000 * count
 
   proof decimal_without_commas(count)
-  proof int_reads_back(count, 0)
-  proof cut_join(decimal_with_commas(count), '.', [])
   count.with_commas()
 }
 
@@ -41,11 +38,8 @@ pub fn thousandths(count: Amount) -> Text {
 
   fraction = digits.zero_pad(places)
   proof decimal_without_commas(units)
-  proof int_reads_back(units, 0)
-  proof int_reads_back(digits, places)
   proof number_reads_back(digits, places)
   prove fraction.size == places
-  proof cut_join(decimal_with_commas(units), '.', fraction)
   "{units.with_commas()}.{fraction}"
 }
 
