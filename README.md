@@ -15,25 +15,35 @@ It's written in Stet, whose pages are experimental, and it has only been tried i
 ## The rules that it keeps
 
 **A thing is labeled sharp exactly when its blur circle is within the chosen limit.**
-- Proved: the label follows the thin-lens formula exactly, and so do both ends of the sharp zone. A circle's width is rounded up to whole microns, and the label never contradicts that number. Whatever is focused on is sharp.
-- Only tested: that the formula agrees with a traced ray, and that each thing is paired with its own distance.
+- Proved: the label follows the thin-lens formula exactly, for each thing at its own distance. So do the sentence that names what's sharp and each picture's description. A circle's width is rounded up to whole microns, and the label never contradicts that number. Whatever is focused on is sharp.
+- Proved: the sharp zone's ends are the formula's, rounded inward to whole millimeters, and a thing is in the zone just when it's sharp. The depth of field is taken between those rounded ends. It's never more than the true depth, and is short of it by less than 2 mm, so the very thinnest zones read "0 cm".
+- Only tested: that the formula agrees with a traced ray.
 
 **Each comparison lists every setting that differs between its two pictures.**
-- Proved: for any two shots, a setting is in the list exactly when its values differ, and each of the others is listed as constant. The list is empty only if the shots are the same. The widths of the opening and the view follow from the rest, and are compared to the micron and the millimeter.
-- Only tested: that differing values are written differently, and that each pair keeps the settings that it highlights.
+- Proved: for any two shots, a setting has a row exactly when its values differ, and each of the others is listed as constant. There are no rows only if the shots are the same. Each row has A's own value and B's own, and the two are never written alike. Each number reads back as that value, in the unit that it names.
+- The widths of the opening and the view follow from the other settings. They're rounded down to the micron and the millimeter before they're compared or written, so a smaller difference can count as constant. It's tested that none does in the 16 pairs.
+- Only tested: that each setting has the right name, and that each pair keeps the settings that it highlights.
 
 **Changing focal length from a fixed position never changes which things overlap.**
-- Proved: the overlaps that are worked out are those of the outlines as the lens projects them, and any two shots from one position have the same ones. The focal length control moves nothing, unless "Keep Mabel the same size" is on, when it walks the camera on purpose.
+- Proved: the overlaps that are worked out are those of the outlines as the lens projects them, and the caption's words name just those. Any two shots from one position get the same words. The focal length control moves nothing, unless "Keep Mabel the same size" is on, when it walks the camera on purpose.
 - Only tested: that the formula for two shapes meeting agrees with a search of sight lines, and that the picture is painted with the same outlines and projection.
 
-It's also proved that the three things stay in order and in the garden. While Mabel's size is being kept, she's proved to be in focus, at a distance in proportion to the focal length, to the millimeter. That this holds her size to half a percent is only tested.
+**A control changes only what it says.**
+- Proved: each control takes just the values that the lens and the garden allow, and leaves alone whatever isn't tied to it. None changes the blur limit, the f-number or the sensor but their own. The three things stay in order and in the garden, and a walk moves none of them.
+- Proved: while Mabel's size is being kept, she's in focus, at a distance in proportion to the focal length, to the millimeter. That holds her size to half a percent. A walk then stops at the first whole focal length that takes it far enough.
+- Only tested: the notches that a control stops at, and that each slider, handle and button asks for the right change. "Reset the camera", the essay's three limits and "Try A on your camera" load a whole shot, so they replace every setting.
 
-No proof covers what's drawn. Page tests read back the labels, figures, tables, rays and maps, and try dragging, keys, interrupted gestures and a phone's screen. The sayings' verdicts are computed from their shots, and tested against figures that were worked out separately.
+### Where the proofs stop
+
+- The functions behind these rules are proved to return, with no panic or endless loop, as long as memory and time don't run out. That isn't proved of the rest of the page, where some indexes and sums are checked at run time.
+- The proofs take the things' outlines and the sensors' widths as given.
+- No proof covers what's drawn, or which shot a view passes to a rule. Page tests read back the labels, figures, rays, outlines and maps. For all 16 pairs they read every value in the table, and check both pictures against it. They also try dragging, keys, interrupted gestures and a phone's screen.
+- The sayings' verdicts and the saved answers are only tested. The verdicts are computed from their shots, and compared with figures that were worked out separately. None depends on how the zone is rounded.
 
 ## What was decided
 
 - Overlap is judged by outlines, before blur and before the frame crops them. A long lens can leave an overlap outside the picture, and it's still listed.
-- A saying is true if it holds when just one control is changed. A difference of less than a tenth doesn't count. The reader's first answer stands until she clears them all.
+- A saying is true if it holds when just one control is changed. A difference of less than a tenth of the smaller figure doesn't count. The reader's first answer stands until she clears them all.
 - The blur limit is measured on the sensor, and doesn't change by itself when the sensor does.
 - Walking keeps the focus on the same spot in the garden. Moving the focus or Mabel, or changing the sensor, turns off "Keep Mabel the same size".
 - If the reader has changed the framing, the essay's walk starts over from the first portrait, but keeps her blur limit.
@@ -47,8 +57,8 @@ It's all in site/src, with each file's tests and styles beside it.
 
 | | |
 |-|-|
-| The rules | optics, outline, shot, bench, notches, comparison, measure |
-| The content | scene, lights, artwork, sayings, essay, words |
+| The rules | optics, outline, shot, bench, notches, comparison, measure, words, numerals |
+| The content | scene, lights, artwork, sayings, essay |
 | The state | camera, with the current drag in handles and the answers in quiz |
 | The views | app, photo, ray_diagram (laid out by rays), garden, readouts, controls, pair, zone_strip |
 
