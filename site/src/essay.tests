@@ -53,6 +53,13 @@ test "the zoom buttons stand still, even straight after a walk" {
   expect number(tab, "#whole-view .crop", "width").is_near(600.0 * share, 1e-6)
 }
 
+test "the widest view is described by the reader's limit" {
+  tab = open_tab("/")
+  tab.type("Blur limit", "0")  // That's 5 µm, and the tree's circle in this view is 6.
+  expect tab.name_of(css("#whole-view .photo"))
+    == "A picture in which the hollyhock is sharp, Mabel is sharp, the tree is blurred"
+}
+
 test "Mabel is drawn the same size in every frame of a walk" {
   tab = open_tab("/")
   always(
