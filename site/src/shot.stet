@@ -15,7 +15,8 @@ pub table Sensor | label: Str   | width: Int {
 pub data Viewpoint { flower: Distance, subject: Distance, tree: Distance }
   where flower < subject and subject < tree
 
-pub data Shot { lens: Lens, viewpoint: Viewpoint, sensor: Sensor = :full, limit: BlurLimit = 30 }
+// No field has a default, so a shot can't be judged by a limit that nobody chose.
+pub data Shot { lens: Lens, viewpoint: Viewpoint, sensor: Sensor, limit: BlurLimit }
 
 pub fn Viewpoint.distance(self, thing: Thing) -> Distance {
   match thing {
@@ -32,6 +33,8 @@ pub fn portrait(focal_length: FocalLength, f_number: FNumber, distance: Distance
   Shot {
     lens: Lens { focal_length, f_number, focus: distance },
     viewpoint: Viewpoint { flower: distance - 700, subject: distance, tree: distance + 6000 },
+    sensor: :full,
+    limit: 30,
   }
 }
 
