@@ -84,8 +84,9 @@ view Limit() {
 
 view Zoom() {
   live widest = Shot {
+    ..camera.current,
     lens: Lens { ..camera.current.lens, focal_length: 24, f_number: 220 },
-    viewpoint: camera.current.viewpoint,
+    sensor: :full,
   }
 
   <section>
