@@ -1,0 +1,109 @@
+#!/usr/bin/env python3
+"""Looks at the pixels that Chromium paints for the built site, which a page test can't read."""
+import contextlib
+import functools
+import http.server
+import json
+import os
+import subprocess
+import sys
+import tempfile
+import threading
+
+MABELS_CHIN = [0xF2, 0xBD, 0x98]
+
+
+class Tab:
+    """Drives Chromium by its DevTools protocol, in which each message ends in a zero byte."""
+
+    def __init__(self, chromium, address):
+        self.chromium, self.session, self.calls, self.unread = chromium, {}, 0, b""
+        target = self.call("Target.createTarget", url="about:blank")
+        self.session = self.call("Target.attachToTarget", **target, flatten=True)
+        self.resize(1280)
+        self.call("Page.navigate", url=address)
+        self.run("while (!document.querySelector('#picture')) await new Promise(requestAnimationFrame)")
+
+    def call(self, method, **params):
+        self.calls += 1
+        request = {"id": self.calls, "method": method, "params": params, **self.session}
+        self.chromium.stdin.write(json.dumps(request).encode() + b"\0")
+        self.chromium.stdin.flush()
+        while True:
+            while b"\0" not in self.unread:
+                self.unread += self.chromium.stdout.read1() or sys.exit("Chromium has stopped.")
+            message, self.unread = self.unread.split(b"\0", 1)
+            reply = json.loads(message)
+            if reply.get("id") == self.calls:
+                return reply["result"]
+
+    def run(self, script):
+        expression = f"(async () => {{ {script} }})()"
+        reply = self.call("Runtime.evaluate", expression=expression, awaitPromise=True, returnByValue=True)
+        assert "exceptionDetails" not in reply, reply
+        return reply["result"].get("value")
+
+    def resize(self, width):
+        self.call("Emulation.setDeviceMetricsOverride", width=width, height=800, deviceScaleFactor=1, mobile=False)
+
+    def slide(self, **notches):
+        for control, notch in notches.items():
+            self.run(f"""
+                const slider = document.querySelector('#slider-{control}')
+                slider.value = {notch}
+                slider.dispatchEvent(new Event('input', {{ bubbles: true }}))
+                await new Promise(requestAnimationFrame)
+            """)
+
+    def middles(self, selector):
+        """The color on the screen in the middle of each element."""
+        png = self.call("Page.captureScreenshot")["data"]
+        return self.run(f"""
+            const bytes = Uint8Array.from(atob('{png}'), c => c.charCodeAt(0))
+            const image = await createImageBitmap(new Blob([bytes]))
+            const canvas = new OffscreenCanvas(image.width, image.height).getContext('2d')
+            canvas.drawImage(image, 0, 0)
+            return [...document.querySelectorAll('{selector}')].map(element => {{
+                const {{ x, y, width, height }} = element.getBoundingClientRect()
+                return [...canvas.getImageData(x + width / 2, y + height / 2, 1, 1).data.slice(0, 3)]
+            }})
+        """)
+
+
+class QuietFiles(http.server.SimpleHTTPRequestHandler):
+    def log_message(self, *_):
+        pass
+
+
+@contextlib.contextmanager
+def open_tab():
+    files = functools.partial(QuietFiles, directory=os.environ["SITE"])
+    server = http.server.ThreadingHTTPServer(("127.0.0.1", 0), files)
+    threading.Thread(target=server.serve_forever, daemon=True).start()
+    with tempfile.TemporaryDirectory(ignore_cleanup_errors=True) as profile:
+        command = [
+            "sh", "-c", 'exec "$@" 3<&0 4>&1 >/dev/null 2>&1', "sh",  # Its pipes have to be 3 and 4.
+            os.environ.get("CHROME_PATH", "chromium"), "--headless", "--no-sandbox", "--disable-gpu",
+            "--hide-scrollbars", "--remote-debugging-pipe", f"--user-data-dir={profile}",
+        ]
+        with subprocess.Popen(command, stdin=subprocess.PIPE, stdout=subprocess.PIPE) as chromium:
+            deadline = threading.Timer(180, chromium.kill)
+            deadline.start()
+            try:
+                yield Tab(chromium, f"http://127.0.0.1:{server.server_port}/")
+            finally:
+                deadline.cancel()
+                chromium.terminate()
+
+
+def close_up(tab):
+    tab.slide(focal_length=176, walk=0)  # 200 mm, from 1.1 m
+    tab.resize(1240)
+    [color] = tab.middles("#picture .photo")
+    if color != MABELS_CHIN:
+        yield f"In a close-up, Mabel's chin is {color}."
+
+
+with open_tab() as tab:
+    faults = [*close_up(tab)]
+sys.exit("\n".join(faults) or None)
