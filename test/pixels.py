@@ -3,6 +3,7 @@
 import contextlib
 import functools
 import http.server
+import itertools
 import json
 import os
 import subprocess
@@ -10,7 +11,9 @@ import sys
 import tempfile
 import threading
 
+# Every picture is aimed at her chin, just under her lips.
 MABELS_CHIN = [0xF2, 0xBD, 0x98]
+MABELS_LIPS = [0xB5, 0x36, 0x2F]
 
 
 class Tab:
@@ -43,8 +46,8 @@ class Tab:
         assert "exceptionDetails" not in reply, reply
         return reply["result"].get("value")
 
-    def resize(self, width):
-        self.call("Emulation.setDeviceMetricsOverride", width=width, height=800, deviceScaleFactor=1, mobile=False)
+    def resize(self, width, height=800):
+        self.call("Emulation.setDeviceMetricsOverride", width=width, height=height, deviceScaleFactor=1, mobile=False)
 
     def slide(self, **notches):
         for control, notch in notches.items():
@@ -104,6 +107,34 @@ def close_up(tab):
         yield f"In a close-up, Mabel's chin is {color}."
 
 
-with open_tab() as tab:
-    faults = [*close_up(tab)]
+def is_her_face(color):
+    """From afar, one pixel mixes her chin with her lips. Both are redder than anything behind her."""
+    return color[0] >= MABELS_LIPS[0]
+
+
+def range_of_the_camera(tab):
+    for focal_length, walk, opening, sensor in itertools.product([26, 76, 176], [0, 4, 59], [0, 24], [0, 2]):
+        notches = dict(focal_length=focal_length, walk=walk, opening=opening, sensor=sensor)
+        tab.resize(1280)
+        tab.slide(**notches)
+        tab.resize(1240)  # This has Chromium put the picture together afresh.
+        [color] = tab.middles("#picture .photo")
+        if not is_her_face(color):
+            yield f"At the notches {notches}, Mabel's face is {color}."
+
+
+def all_sayings_at_once(tab):
+    tab.run("for (const button of document.querySelectorAll('.choices :first-child')) button.click()")
+    tab.resize(1440, 8000)
+    colors = tab.middles(".pair .photo")
+    assert len(colors) == 12
+    for number, color in enumerate(colors, 1):
+        if not is_her_face(color):
+            yield f"In picture {number} of the sayings, Mabel's face is {color}."
+
+
+faults = []
+for check in [close_up, range_of_the_camera, all_sayings_at_once]:
+    with open_tab() as tab:
+        faults += check(tab)
 sys.exit("\n".join(faults) or None)

@@ -50,6 +50,11 @@ test "each thing is painted in its own layer, and cut to the whole of its own ou
   }
 }
 
+// Chromium composites such a part separately, and may then paint the picture black.
+test "no part of a painting has a transform of its own" with test_tabs {
+  expect open_tab("/").count(css(".artwork [transform]")) == 0
+}
+
 test "no light hangs outside its thing" (thing: Thing) {
   for light in lights.on_thing(thing) {
     spot = outline.disc(light.x.to_int_clamped(), light.y.to_int_clamped(), 0)
