@@ -2,7 +2,7 @@
 // They're in the scene's own units, with y pointing up.
 import ./lights
 import ./outline { Shape }
-import ./scene { Thing }
+import ./scene { Bloom, Thing }
 
 pub view Artwork() {
   <svg class="artwork" aria-hidden="true">
@@ -37,19 +37,22 @@ view Hollyhock() {
   for i, bloom in scene.blooms key i {
     size = F64(bloom.petal_radius)
     <g fill="#ff9cc6" stroke="#e5609b" stroke-width="1.5"><Shapes shapes={bloom.petals()}/></g>
-    <g transform="translate({bloom.x} {bloom.y})">
-      for vein in 0..15 {
-        <line
-          y2={size * (if vein % 3 == 0 { 1.6 } else { 1.2 })}
-          transform="rotate({vein * 24})"
-          stroke="#d9478a"
-          stroke-width="1.3"
-        />
-      }
-      <circle r={size * 0.66} fill="#a81f5e"/>
-      <circle r={size * 0.26} fill="#ffe9a3"/>
-    </g>
+    <path d={veins(bloom)} stroke="#d9478a" stroke-width="1.3"/>
+    <circle cx={bloom.x} cy={bloom.y} r={size * 0.66} fill="#a81f5e"/>
+    <circle cx={bloom.x} cy={bloom.y} r={size * 0.26} fill="#ffe9a3"/>
   }
+}
+
+// A path of lines from a bloom's middle, with a longer one along each petal.
+fn veins(bloom: Bloom) -> Text {
+  var path = ""
+  for vein in 0..15 {
+    length = F64(bloom.petal_radius) * (if vein % 3 == 0 { 1.6 } else { 1.2 })
+    angle = F64(vein * 24).to_radians()
+    path.add("M{bloom.x} {bloom.y}l{length * angle.sin()} {length * angle.cos()}")
+  }
+
+  path
 }
 
 view Coat() {
