@@ -30,6 +30,12 @@ test "the opening, the lens and the subject can each be dragged" {
   expect labels(tab) == "blurred blurred blurred"
 }
 
+test "the opening stays narrow when its handle is dragged past the middle of the lens" {
+  tab = open_tab("/")
+  reading.drag(tab, "#rays", (255.0, 215.0), (255.0, 90.0))
+  expect settings(tab) == "3 m | f/22 | 30 µm | 3 m | 100 mm | Full frame"
+}
+
 test "a handle stays put once it's let go, or the touch is interrupted" {
   tab = open_tab("/")
   reading.drag(tab, "#rays", (255.0, 18.0), (255.0, 18.0))
