@@ -23,3 +23,13 @@ test "a handle that hasn't moved asks for the value that it has" (shot: Shot) {
   expect value_at(lens, :opening, rim) == lens.f_number
   expect value_at(lens, :tree, beam(shot, :tree).source) == shot.distance(:tree)
 }
+
+// Every value in this drawing grows toward the left or the top. A drag can go well outside it.
+test "dragging a handle farther never turns its control back" (lens: Lens, control: Control) {
+  for step in -20..40 {
+    (here, back) = (25.0 * F64(step), 25.0 * F64(step + 1))
+    asked = value_at(lens, control, Point { x: here, y: here })
+    expect asked >= value_at(lens, control, Point { x: back, y: here })
+    expect asked >= value_at(lens, control, Point { x: here, y: back })
+  }
+}
