@@ -77,7 +77,7 @@ pub fn value_at(lens: Lens, control: Control, point: Point) -> Int {
   wanted = match control {
     :focal_length => (sensor_x - shortest_barrel - point.x) / barrel_per_millimeter
     :opening => {
-      opening = (max(1.0, (point.y - axis).abs()) / opening_scale).powi(2)
+      opening = (max(1.0, point.y - axis) / opening_scale).powi(2)
       10.0 * F64(lens.focal_length) / opening
     }
     else => F64(closest) * ((closest_x - point.x) / units_per_doubling).exp2()
