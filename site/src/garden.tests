@@ -1,7 +1,12 @@
-import test_tabs { css, open_tab }
+import test_tabs { BrowserTab, css, open_tab }
 import ./reading { labels, number, numbers, settings }
 
 with test_tabs
+
+// How many meters away the tree, Mabel and the hollyhock are.
+fn distances(tab: BrowserTab) -> List<F64> {
+  tab.texts(css(".readout small span:last-child")).map(text => reading.figure(text))
+}
 
 // A meter is 56 units. At first the tree is at 128, Mabel at 464 and the camera at 632.
 test "the green band covers the sharp distances, and the wedge what the picture takes in" {
@@ -44,6 +49,14 @@ test "the focus can be dragged to the tree, and the tree dragged out of it" {
   expect labels(tab) == "sharp blurred blurred"
   reading.drag(tab, "#garden", (128.0, 150.0), (240.0, 150.0))
   expect tab.texts(css(".readout.thing-tree")) == ["Tree blurred 161 µm circle, 7 m away"]
+}
+
+test "Mabel can be dragged back from beside the hollyhock" {
+  tab = open_tab("/")
+  reading.drag(tab, "#garden", (464.0, 101.0), (600.0, 101.0))
+  expect distances(tab) == [9.0, 2.4, 2.3]
+  reading.drag(tab, "#garden", (497.6, 101.0), (464.0, 101.0))
+  expect distances(tab) == [9.0, 3.0, 2.3]
 }
 
 test "the photographer walks while the garden stays still, and stops at its ends" {
