@@ -59,6 +59,30 @@ test "Mabel can be dragged back from beside the hollyhock" {
   expect distances(tab) == [9.0, 3.0, 2.3]
 }
 
+test "a drag moves the thing that's seen under the pointer, however near the others are" {
+  set_time_limit(120s)
+  gap = each(0.2, 0.3, 0.6)
+  tab = open_tab("/")
+  reading.drag(tab, "#garden", (503.0, 127.0), (464.0 + 56.0 * gap, 127.0))
+  reading.drag(tab, "#garden", (128.0, 150.0), (464.0 - 56.0 * gap, 150.0))
+
+  // These heights are those of the tree's crown, Mabel's beret and the lowest bloom.
+  taken = each(0..3)
+  places = [(3.0 + gap, 101.0), (3.0, 101.0), (3.0 - gap, 127.0)]
+  (x, y) = (632.0 - 56.0 * places[taken].0, places[taken].1)
+  reading.drag(tab, "#garden", (x, y), (x - 5.6, y))
+  for i, distance in distances(tab) {
+    expect (distance - places[i].0).is_near(if i == taken { 0.1 } else { 0.0 }, 1e-9)
+  }
+}
+
+test "a thin thing can be taken from just beside it" {
+  tab = open_tab("/")
+  reading.drag(tab, "#garden", (518.0, 180.0), (574.0, 180.0))
+  reading.drag(tab, "#garden", (180.0, 180.0), (236.0, 180.0))
+  expect distances(tab) == [8.0, 3.0, 1.3]
+}
+
 test "the photographer walks while the garden stays still, and stops at its ends" {
   tab = open_tab("/")
   tab.point_at(css("#garden"), 650.0, 150.0)
