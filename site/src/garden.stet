@@ -1,7 +1,7 @@
 // Draws the garden from the side and to scale, with the photographer, her view and the sharp zone.
 import ./bench
 import ./camera
-import ./handles { Handle, Knob }
+import ./handles { DragArea, Handle, Knob }
 import ./lights
 import ./outline { eye_level }
 import ./scene { Thing }
@@ -47,6 +47,7 @@ pub view Garden() {
       <Ruler/>
       focus_x = x_of(camera.current.lens.focus)
       <path class="focus-line" d="M{focus_x} 20V{ground}"/>
+      for thing in Thing.all.reversed() { <Margin thing={thing}/> }
       for thing in Thing.all.reversed() { <Cutout thing={thing}/> }
       <Photographer/>
       <Handle control={:focus} label="The plane of focus" x={focus_x} y={0.0}>
@@ -83,6 +84,21 @@ table footprint(thing: Thing) -> (Int, Int) {
   :tree    => (910, 1200)
 }
 
+// The empty space that a thing can also be dragged by. It has to lie behind all the paintings, or
+// it would take a drag that's meant for a neighbor.
+view Margin(thing: Thing) {
+  <DragArea control={bench.mover(thing)} x={x_of(camera.current.distance(thing))} y={ground}>
+    (_, reach) = footprint(thing)
+    <rect
+      transform="scale({scale} {-scale})"
+      x={-reach}
+      width={2 * reach}
+      height="1800"
+      fill="transparent"
+    />
+  </DragArea>
+}
+
 view Cutout(thing: Thing) {
   <Handle
     control={bench.mover(thing)}
@@ -90,9 +106,8 @@ view Cutout(thing: Thing) {
     x={x_of(camera.current.distance(thing))}
     y={ground}
   >
-    (middle, reach) = footprint(thing)
+    (middle, _) = footprint(thing)
     <g transform="scale({scale} {-scale}) translate({-middle} 0)">
-      <rect x={middle - reach} width={2 * reach} height="1800" fill="transparent"/>
       <use href="#art-{thing.name}"/>
       for i, light in lights.on_thing(thing) key i {
         <circle cx={light.x} cy={light.y} r={light.width} fill={light.glow.color}/>

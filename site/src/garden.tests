@@ -90,7 +90,7 @@ test "the photographer walks while the garden stays still, and stops at its ends
   for (x, distance) in [(899.0, "7 m"), (100.0, "1.1 m"), (762.0, "5 m")] {
     tab.point_at(css("#garden"), x, 150.0)
     expect settings(tab) == "{distance} | f/2 | 30 µm | {distance} | 100 mm | Full frame"
-    expect numbers(tab, "#garden .handle-subject", "transform")[0].is_near(464.0, 1e-6)
+    expect numbers(tab, "#garden .handle-subject[role=slider]", "transform")[0].is_near(464.0, 1e-6)
   }
 }
 

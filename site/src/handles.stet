@@ -46,13 +46,29 @@ fn press(event: KeyEvent, control: Control) {
   camera.turn(control, notches.next(camera.setup, control, is_upward) else return)
 }
 
-// Its children are drawn with their origin at `x` and `y`.
-pub view Handle(control: Control, label: Str, x: F64, y: F64, children: view()) {
-  live values = notches.all(camera.setup, control)
-
+// Something that a pointer can drag a control by. Its children have their origin at `x` and `y`.
+pub view DragArea(control: Control, x: F64, y: F64, children: view(), ...g) {
   <g
     class="handle handle-{control.name}"
     transform="translate({x} {y})"
+    on.pointerdown={take_hold(event, control, Point { x, y })}
+    on.pointermove={}
+    on.pointerup={let_go(event)}
+    on.pointercancel={let_go(event)}
+    ...
+  >
+    children()
+  </g>
+}
+
+// A DragArea that is also a slider, for the keyboard and for screen readers.
+pub view Handle(control: Control, label: Str, x: F64, y: F64, children: view()) {
+  live values = notches.all(camera.setup, control)
+
+  <DragArea
+    control={control}
+    x={x}
+    y={y}
     role="slider"
     tabindex="0"
     aria-label={label}
@@ -61,13 +77,9 @@ pub view Handle(control: Control, label: Str, x: F64, y: F64, children: view()) 
     aria-valuenow={camera.setup.value(control)}
     aria-valuetext={camera.reading(control)}
     on.keydown={press(event, control)}
-    on.pointerdown={take_hold(event, control, Point { x, y })}
-    on.pointermove={}
-    on.pointerup={let_go(event)}
-    on.pointercancel={let_go(event)}
   >
     children()
-  </g>
+  </DragArea>
 }
 
 // A tab with an arrow at each end, which shows that something can be dragged.
