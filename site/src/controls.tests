@@ -1,4 +1,4 @@
-import test_tabs { css, open_tab }
+import test_tabs { css, open_tab, wait }
 import ./reading { labels, number, settings }
 
 with test_tabs
@@ -74,4 +74,16 @@ test "the reader's opening, limit and sensor outlast every other control" {
   tab.press_in("The photographer", "up")
   tab.click(same_size)
   expect settings(tab) == "2.184 m | f/22 | 100 µm | 2.184 m | 52 mm | APS-C"
+}
+
+test "a slider that's left between two notches steps to the one on either side" {
+  tab = open_tab("/")
+  tab.click("Narrow to f/22")
+  wait(850ms)
+  tab.click(same_size)  // This stops the opening just short of f/22.
+  expect 20.0 < reading.figure(tab.texts(css(".slider b"))[1]) < 22.0
+  (key, f_stop, notch) = each(("right", "f/22", "24"), ("left", "f/20", "23"))
+  tab.press_in("Opening", key)
+  expect settings(tab) == "3 m | {f_stop} | 30 µm | 3 m | 100 mm | Full frame"
+  expect tab.value("Opening") == notch
 }
