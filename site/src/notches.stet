@@ -14,6 +14,10 @@ const grid = 100
 
 // The values that a control can take just now, from the least to the greatest.
 pub fn all(bench: Bench, control: Control) -> List<Int> {
+  // A slider has a place for the value that it's showing, and none for one that would be refused.
+  claim result.has(bench.value(control))
+  claim every value in result { bench.adjusted(control, value) is not none }
+
   candidates(bench, control).filter(value => bench.adjusted(control, value) is not none)
 }
 
