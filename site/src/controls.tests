@@ -87,3 +87,14 @@ test "a slider that's left between two notches steps to the one on either side" 
   expect settings(tab) == "3 m | {f_stop} | 30 µm | 3 m | 100 mm | Full frame"
   expect tab.value("Opening") == notch
 }
+
+test "a slider goes on a notch at a time once it has left an odd value" {
+  tab = open_tab("/")
+  tab.click(same_size)
+  tab.press_in("Distance to Mabel", "right")
+  tab.click(same_size)
+  for distance in ["3.03 m", "3.1 m", "3.2 m"] {
+    expect tab.attribute("Distance to Mabel", "aria-valuetext") == distance
+    tab.press_in("Distance to Mabel", "right")
+  }
+}

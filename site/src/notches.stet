@@ -12,13 +12,16 @@ const f_numbers: List<Int> = [
 // The things and the focus share one grid on the ground, so the focus can land right on each.
 const grid = 100
 
-// The values that a control can take just now, from the least to the greatest.
+// The values that a control can take just now, from the least to the greatest. A glide or a walk
+// can leave it between the usual ones, and then there's a notch there too.
 pub fn all(bench: Bench, control: Control) -> List<Int> {
   // A slider has a place for the value that it's showing, and none for one that would be refused.
   claim result.has(bench.value(control))
   claim every value in result { bench.adjusted(control, value) is not none }
 
-  candidates(bench, control).filter(value => bench.adjusted(control, value) is not none)
+  now = bench.value(control)
+  allowed = candidates(bench, control).filter(value => bench.adjusted(control, value) is not none)
+  allowed.filter(value => value < now) + [now] + allowed.filter(value => value > now)
 }
 
 fn candidates(bench: Bench, control: Control) -> List<Int> {
