@@ -1,4 +1,4 @@
-import test_tabs { css, open_tab }
+import test_tabs { BrowserTab, css, open_tab }
 import ./reading { number, numbers }
 
 with test_tabs
@@ -33,6 +33,21 @@ test "the picture stays in view while the essay's buttons are used" {
   tab.click("Walk back to 6 m")
   picture = tab.bounding_box(css("#picture .photo"))
   expect picture.y >= 0.0 and picture.y + picture.height <= 720.0
+}
+
+// Whether the control that has the focus is in the window, and clear of the picture.
+fn is_focus_in_sight(tab: BrowserTab, window_height: Int) -> Bool {
+  focused = tab.bounding_box(css(":focus"))
+  0.0 <= focused.y + focused.height / 2.0 <= F64(window_height)
+    and not focused.overlaps(tab.bounding_box(css("#picture")))
+}
+
+test "going back to a slider in a narrow window brings it out from under the picture" {
+  tab = open_tab("/")
+  tab.resize(800, 800)
+  tab.focus("Walk back to 6 m")
+  for _ in 0..14 { tab.press("shift+tab") }
+  expect tab.is_focused("Sensor") and is_focus_in_sight(tab, 800)
 }
 
 test "a slider stays where it is while the figures above it change" {
