@@ -50,6 +50,20 @@ test "going back to a slider in a narrow window brings it out from under the pic
   expect tab.is_focused("Sensor") and is_focus_in_sight(tab, 800)
 }
 
+test "Tab never goes to a control that can't be seen, in either direction" {
+  set_time_limit(120s)
+  (width, height) = each((390, 600), (800, 800), (960, 1080), (1280, 600))
+  tab = open_tab("/")
+  tab.resize(width, height)
+  tab.focus("The lens")
+  for (key, last) in [("tab", "Walk back to 6 m"), ("shift+tab", "The lens")] {
+    while not tab.is_focused(last) {
+      tab.press(key)
+      expect is_focus_in_sight(tab, height)
+    }
+  }
+}
+
 test "a slider stays where it is while the figures above it change" {
   tab = open_tab("/")
   tab.resize(each(390, 1024, 1280), 2000)
