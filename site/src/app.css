@@ -11,11 +11,15 @@ footer { max-width: 36rem; margin: 3rem auto 0; color: var(--muted-foreground); 
 h1 { margin: 0 0 1rem; font-size: clamp(2.4rem, 4vw, 3.3rem); line-height: 1 }
 
 @media (width < 62rem) {
-  .picture { grid-row: 2; z-index: 1; padding: 0.3rem max(0px, 50% - max(24vh, 9rem)); background: var(--night) }
+  .spread { --picture-width: max(48vh, 18rem) }
+  .picture { grid-row: 2; z-index: 1; padding: 0.3rem max(0px, 50% - var(--picture-width) / 2); background: var(--night) }
 }
 
 @media (width < 62rem) and (height >= 35rem) {
   .picture { position: sticky; top: 0 }
+
+  /* Whatever gets the focus is scrolled clear of the picture, with room for its caption and a label. */
+  .spread :global(:is(button, input, [role="slider"])) { scroll-margin-top: calc(var(--picture-width) * 2 / 3 + 5rem) }
 }
 
 /* On a wide one the essay scrolls past the workbench, which is sized to fit the window's height. */
