@@ -84,6 +84,13 @@ test "a walk starts over if a zoom has spoiled the framing, and otherwise keeps 
   expect settings(tab) == "1.5 m | f/2 | 30 µm | 1.5 m | 50 mm | Full frame"
 }
 
+test "a walk starts over if a smaller sensor has spoiled the framing" {
+  tab = open_tab("/")
+  tab.type("Sensor", "0")
+  watch(tab, "Walk in to 1.5 m")
+  expect settings(tab) == "1.5 m | f/2 | 30 µm | 1.5 m | 50 mm | Full frame"
+}
+
 test "the reader's limit outlasts the buttons that don't name one, even if a walk starts over" {
   tab = open_tab("/")
   tab.type("Blur limit", "95")
