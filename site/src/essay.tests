@@ -91,6 +91,19 @@ test "a walk starts over if a smaller sensor has spoiled the framing" {
   expect settings(tab) == "1.5 m | f/2 | 30 µm | 1.5 m | 50 mm | Full frame"
 }
 
+test "a walk frames Mabel as the first portrait does, whichever slider was moved before" {
+  set_time_limit(120s)
+  tab = open_tab("/")
+  slider = each("Focus", "Opening", "Blur limit", "Distance to Mabel", "Focal length", "Sensor")
+  for (button, distance) in [("Walk in to", "1.5 m"), ("Walk back to", "6 m")] {
+    tab.type(slider, "1")
+    watch(tab, "{button} {distance}")
+    expect tab.texts(css(".readout.thing-subject")) == ["Mabel sharp 0 µm circle, {distance} away"]
+    expect numbers(tab, "#picture .layer-subject .paint", "transform")[0]
+      .is_near(600.0 / 1044.0, 1e-6)
+  }
+}
+
 test "the reader's limit outlasts the buttons that don't name one, even if a walk starts over" {
   tab = open_tab("/")
   tab.type("Blur limit", "95")
