@@ -54,7 +54,8 @@ pub fn zoom_in_place(focal_length: Int) {
 pub fn walk_for_lens(focal_length: Int) {
   distance = focal_length * first_shot.viewpoint.subject / first_shot.lens.focal_length
   keep_framing(true)
-  if @setup.adjusted(:focal_length, focal_length)?.value(:walk) != distance {
+  reached = @setup.adjusted(:focal_length, focal_length)?.value(:walk)
+  if reached != distance or @setup.shot.sensor != first_shot.sensor {
     load(Shot { ..first_shot, limit: @setup.shot.limit })
     keep_framing(true)
   }
