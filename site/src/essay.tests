@@ -60,6 +60,14 @@ test "the widest view is described by the reader's limit" {
     == "A picture in which the hollyhock is sharp, Mabel is sharp, the tree is blurred"
 }
 
+test "the widest view doesn't speak of a box when the reader's picture is just as wide" {
+  tab = open_tab("/")
+  tab.type("Focal length", "0")
+  expect tab.count(css("#whole-view .crop")) == 0
+  expect tab.texts(css("#whole-view figcaption"))
+    == ["The widest view from here. Your picture takes in all of it."]
+}
+
 test "Mabel is drawn the same size in every frame of a walk" {
   tab = open_tab("/")
   always(
