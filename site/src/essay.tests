@@ -68,6 +68,19 @@ test "the widest view doesn't speak of a box when the reader's picture is just a
     == ["The widest view from here. Your picture takes in all of it."]
 }
 
+test "any narrower picture has a box in the widest view, and the caption says so just then" {
+  tab = open_tab("/")
+  for sensor in ["0", "1", "2"] {
+    tab.type("Sensor", sensor)
+    for notch in ["0", "1", "176"] {
+      tab.type("Focal length", notch)
+      is_narrower = (sensor, notch) != ("2", "0")
+      expect (tab.count(css("#whole-view .crop")) == 1) == is_narrower
+      expect tab.has_text(css("#whole-view"), "Your picture is the box.") == is_narrower
+    }
+  }
+}
+
 test "Mabel is drawn the same size in every frame of a walk" {
   tab = open_tab("/")
   always(
