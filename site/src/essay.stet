@@ -97,7 +97,10 @@ view Zoom() {
     </p>
     <figure id="whole-view">
       <Photo shot={@widest} number={1} framed={camera.current}/>
-      <figcaption>"The widest view from here. Your picture is the box."</figcaption>
+      <figcaption>
+        "The widest view from here. Your picture "
+        if @widest.crop_to(camera.current) is none { "takes in all of it." } else { "is the box." }
+      </figcaption>
     </figure>
     <div class="tries">
       <Try lead="Zoom out to" text="35 mm" on.click={camera.zoom_in_place(35)}/>
