@@ -196,6 +196,18 @@ pub fn Bench.adjusted(self, control: Control, value: Int) -> Bench? {
   Bench { shot, camera_place: @camera_place, framing }
 }
 
+pub proof fn a_control_takes_the_value_that_it_has(bench: Bench, control: Control) {
+  claim bench.adjusted(control, bench.value(control)) is not none
+
+  // With a framing kept, the distance that it's at leads back to the focal length that it has.
+  if bench.framing is some(kept) {
+    prove (bench.shot.viewpoint.subject * kept.focal_length).ceil_div(kept.distance)
+      == bench.shot.lens.focal_length
+  }
+
+  prove bench.allows(control, bench.value(control))
+}
+
 spec fn Bench.allows(self, control: Control, value: Int) -> Bool {
   Viewpoint { flower, subject, tree } = @shot.viewpoint
   match control {

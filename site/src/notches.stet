@@ -1,5 +1,5 @@
 // The values that a control stops at when it's dragged, or stepped with a key.
-import ./bench { Bench, Control }
+import ./bench { Bench, Control, a_control_takes_the_value_that_it_has }
 import ./optics { farthest }
 import ./shot { Sensor }
 
@@ -19,6 +19,7 @@ pub fn all(bench: Bench, control: Control) -> List<Int> {
   claim result.has(bench.value(control))
   claim every value in result { bench.adjusted(control, value) is not none }
 
+  proof a_control_takes_the_value_that_it_has(bench, control)
   now = bench.value(control)
   allowed = candidates(bench, control).filter(value => bench.adjusted(control, value) is not none)
   allowed.filter(value => value < now) + [now] + allowed.filter(value => value > now)
