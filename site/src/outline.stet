@@ -20,6 +20,8 @@ pub fn disc(x: Offset, y: Offset, radius: Radius) -> Shape {
 
 // A box with these outer edges, and round corners.
 pub fn box(left: Offset, bottom: Offset, right: Offset, top: Offset, radius: Radius) -> Shape {
+  // Shapes overlap when they're nearer than the sum of their radii, so square corners never would.
+  proved require radius > 0
   require 2 * radius <= right - left and 2 * radius <= top - bottom
 
   Shape {
