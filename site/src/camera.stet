@@ -10,11 +10,14 @@ pub live current = @setup.shot
 // Turns a control to the notch that's nearest to `wanted`.
 pub fn turn(control: Control, wanted: Int) {
   glide.stop()
-  notch = notches.nearest(notches.all(@setup, control), wanted) else return
+  notch = notches.nearest(notches.all(@setup, control), wanted) else panic("a control has no notches")
   set(control, notch)
 }
 
-fn set(control: Control, value: Int) { @setup = @setup.adjusted(control, value) else return }
+// A notch is always allowed, and so is each value on a glide's way to an allowed one.
+fn set(control: Control, value: Int) {
+  @setup = @setup.adjusted(control, value) else panic("{control.name} refused {value}")
+}
 
 pub fn keep_framing(is_kept: Bool) {
   glide.stop()
