@@ -94,6 +94,18 @@ test "the photographer walks while the garden stays still, and stops at its ends
   }
 }
 
+test "Left and Right move each handle in the garden the way that they point" {
+  tab = open_tab("/")
+  for name in ["focus", "tree", "subject", "flower", "walk"] {
+    handle = "#garden .handle-{name}[role=slider]"
+    for (key, step) in [("right", 5.6), ("left", -5.6)] {
+      before = numbers(tab, handle, "transform")[0]
+      tab.press_in(css(handle), key)
+      expect numbers(tab, handle, "transform")[0].is_near(before + step, 1e-6)
+    }
+  }
+}
+
 test "the ruler counts meters from the camera" {
   tab = open_tab("/")
   tab.type("Distance to Mabel", "39")

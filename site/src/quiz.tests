@@ -79,6 +79,10 @@ test "every trial shows the right figures and outcome, and all ten settings" {
     outcome = tab.texts(css(".lesson b"))[0].replace("Here it ", "")
     expect "{tab.texts(css(".measured b")).join(", ")}: {outcome}" == "{line}."
     expect tab.count(css(".ledger tbody tr, .constants li")) == 10
+
+    // The mark on the trial's tab agrees.
+    mark = if line.ends_with("holds") { "holds" } else { "fails" }
+    expect tab.count(css("[role=tab][aria-selected=true] .{mark}")) == 1
   }
 }
 
