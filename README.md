@@ -9,8 +9,18 @@ It's written in Stet, whose pages are experimental, and it has only been tried i
 
     stet run --watch                    # serves it, and prints the address
     stet prove --thorough
-    stet test --thorough --scripts
+    stet test --thorough --scripts      # needs Chromium and Python 3
     stet release                        # writes the site to site/dist
+
+## Questions for the owner
+
+The spec doesn't settle these, and the claims allow each of them. Please decide them before a release.
+
+1. **May the essay discard what the reader has set up?** Its three limits load a whole shot. A walk that starts over resets her f-number and sensor, and puts the things back. There's no undo, and a reload resets the camera too. It could be saved, with a way back.
+2. **Should the essay's walk always start over?** If she has only moved the tree or the hollyhock, it leaves them there. A tree right behind Mabel then doesn't loom as the essay says.
+3. **Should the caption name an overlap that's outside the picture?** At 200 mm on the half-size sensor, it says that the hollyhock overlaps Mabel, with no hollyhock in view. It could add "outside the frame", but then a zoom would change its words.
+4. **Should the focus go back to its spot after she walks past it?** Focus at 1 m, walk in to 1.1 m from Mabel and back, and it's at 2.3 m. The camera could remember the spot.
+5. **Is the rounding fine enough?** The thinnest zones read "0 cm", which could be "under 2 mm". Views that are 1,044 and 1,044.6 mm wide would be listed as constant. No pair is like that, and a test refuses one, but the widths could be compared exactly and given more digits.
 
 ## The rules that it keeps
 
@@ -31,13 +41,16 @@ It's written in Stet, whose pages are experimental, and it has only been tried i
 **A control changes only what it says.**
 - Proved: each control takes just the values that the lens and the garden allow, and leaves alone whatever isn't tied to it. None changes the blur limit, the f-number or the sensor but their own. The three things stay in order and in the garden, and a walk moves none of them.
 - Proved: while Mabel's size is being kept, she's in focus, at a distance in proportion to the focal length, to the millimeter. That holds her size to half a percent. A walk then stops at the first whole focal length that takes it far enough.
-- Only tested: the notches that a control stops at, and that each slider, handle and button asks for the right change. "Reset the camera", the essay's three limits and "Try A on your camera" load a whole shot, so they replace every setting.
+- Proved: a control has a notch at the value that it's showing, and none at a value that it would refuse.
+- Only tested: where the other notches are, and that each slider, handle and button asks for the right change.
+- Some buttons load a whole shot, so this rule doesn't cover them. "Reset the camera", the essay's three limits and "Try A on your camera" replace every setting. When the essay's walk starts over, it replaces all but the limit.
 
 ### Where the proofs stop
 
-- The functions behind these rules are proved to return, with no panic or endless loop, as long as memory and time don't run out. That isn't proved of the rest of the page, where some indexes and sums are checked at run time.
+- The functions behind these rules are proved to return, with no panic or endless loop, as long as memory and time don't run out. That isn't proved of the notches or the rest of the page, where some indexes and sums are checked at run time.
 - The proofs take the things' outlines and the sensors' widths as given.
-- No proof covers what's drawn, or which shot a view passes to a rule. Page tests read back the labels, figures, rays, outlines and maps. For all 16 pairs they read every value in the table, and check both pictures against it. They also try dragging, keys, interrupted gestures and a phone's screen.
+- No proof covers what's drawn, or which shot a view passes to a rule. Page tests read back the labels, figures, rays, outlines and maps. For all 16 pairs they read every value in the table, and check both pictures against it. They also try dragging, keys, interrupted gestures and a phone's screen, and that Tab keeps the camera's and the essay's controls in sight.
+- Only test/pixels.py sees what Chromium paints. It looks for Mabel's face in the middle of the picture, across the camera's range and in each saying's first pair.
 - The sayings' verdicts and the saved answers are only tested. The verdicts are computed from their shots, and compared with figures that were worked out separately. None depends on how the zone is rounded.
 
 ## What was decided
@@ -45,8 +58,8 @@ It's written in Stet, whose pages are experimental, and it has only been tried i
 - Overlap is judged by outlines, before blur and before the frame crops them. A long lens can leave an overlap outside the picture, and it's still listed.
 - A saying is true if it holds when just one control is changed. A difference of less than a tenth of the smaller figure doesn't count. The reader's first answer stands until she clears them all.
 - The blur limit is measured on the sensor, and doesn't change by itself when the sensor does.
-- Walking keeps the focus on the same spot in the garden. Moving the focus or Mabel, or changing the sensor, turns off "Keep Mabel the same size".
-- If the reader has changed the framing, the essay's walk starts over from the first portrait, but keeps her blur limit.
+- Walking keeps the focus on the same spot in the garden, but pushes it along once it's 0.4 m away. Moving the focus or Mabel, or changing the sensor, turns off "Keep Mabel the same size".
+- If the reader has changed the framing, by the lens, the distance or the sensor, the essay's walk starts over from the first portrait, but keeps her blur limit.
 - The lens is ideal, with no diffraction, and the exposure never changes. The things are flat, and the horizon is unlabeled scenery.
 - Lights are painted as discs of their blur circle's width, or their own if that's larger. The rest gets a Gaussian blur of the same variance.
 - The garden is drawn to scale. The ray diagram and the three gauges aren't.
