@@ -10,7 +10,8 @@ pub live current = @setup.shot
 // Turns a control to the notch that's nearest to `wanted`.
 pub fn turn(control: Control, wanted: Int) {
   glide.stop()
-  notch = notches.nearest(notches.all(@setup, control), wanted) else panic("a control has no notches")
+  notch =
+    notches.nearest(notches.all(@setup, control), wanted) else panic("a control has no notches")
   set(control, notch)
 }
 
