@@ -1,5 +1,5 @@
 import test_tabs { BrowserTab, css, open_tab, wait }
-import ./reading { labels, number, numbers, settings }
+import ./reading { distances, labels, number, numbers, settings }
 
 with test_tabs
 
@@ -110,6 +110,37 @@ test "a walk starts over if a smaller sensor has spoiled the framing" {
   tab.type("Sensor", "0")
   watch(tab, "Walk in to 1.5 m")
   expect settings(tab) == "1.5 m | f/2 | 30 µm | 1.5 m | 50 mm | Full frame"
+}
+
+test "a walk starts over if the tree has been moved" {
+  tab = open_tab("/")
+  reading.drag(tab, "#garden", (128.0, 150.0), (436.0, 150.0))
+  expect tab.is_visible("247 µm circle, 3.5 m away")
+  watch(tab, "Walk back to 6 m")
+  expect settings(tab) == "6 m | f/2 | 30 µm | 6 m | 200 mm | Full frame"
+  expect distances(tab) == [12.0, 6.0, 5.3]
+  expect tab.texts(css("#walk-figures dd")) == ["1,725 µm", "10.0 cm", "10.3 cm"]
+}
+
+test "a walk starts over if the hollyhock has been moved, and keeps only the limit" {
+  tab = open_tab("/")
+  tab.type("Opening", "15")
+  tab.type("Blur limit", "95")
+  tab.press_in("Move the hollyhock", "down")
+  expect settings(tab) == "3 m | f/8 | 100 µm | 3 m | 100 mm | Full frame"
+  expect distances(tab) == [9.0, 3.0, 2.2]
+  watch(tab, "Walk in to 1.5 m")
+  expect settings(tab) == "1.5 m | f/2 | 100 µm | 1.5 m | 50 mm | Full frame"
+  expect distances(tab) == [7.5, 1.5, 0.8]
+  expect tab.texts(css("#walk-figures dd")) == ["690 µm", "10.0 cm", "35.1 cm"]
+}
+
+test "a walk that needn't start over keeps the reader's f-number" {
+  tab = open_tab("/")
+  tab.type("Opening", "15")
+  watch(tab, "Walk back to 6 m")
+  expect settings(tab) == "6 m | f/8 | 30 µm | 6 m | 200 mm | Full frame"
+  expect tab.texts(css("#walk-figures dd")) == ["432 µm", "2.5 cm", "41.7 cm"]
 }
 
 test "a walk frames Mabel as the first portrait does, whichever slider was moved before" {

@@ -1,12 +1,7 @@
-import test_tabs { BrowserTab, css, open_tab }
-import ./reading { labels, number, numbers, settings }
+import test_tabs { css, open_tab }
+import ./reading { distances, labels, number, numbers, settings }
 
 with test_tabs
-
-// How many meters away the tree, Mabel and the hollyhock are.
-fn distances(tab: BrowserTab) -> List<F64> {
-  tab.texts(css(".readout small span:last-child")).map(text => reading.figure(text))
-}
 
 // A meter is 56 units. At first the tree is at 128, Mabel at 464 and the camera at 632.
 test "the green band covers the sharp distances, and the wedge what the picture takes in" {

@@ -19,6 +19,11 @@ pub fn settings(tab: BrowserTab) -> Text { tab.texts(css(".slider b")).join(" | 
 // The labels of the tree, Mabel and the hollyhock.
 pub fn labels(tab: BrowserTab) -> Text { tab.texts(css(".readout .label")).join(" ") }
 
+// How many meters away the tree, Mabel and the hollyhock are.
+pub fn distances(tab: BrowserTab) -> List<F64> {
+  tab.texts(css(".readout small span:last-child")).map(text => figure(text))
+}
+
 // Drags from one point of a drawing to another, in the drawing's own units.
 pub fn drag(tab: BrowserTab, drawing: Str, from: (F64, F64), to: (F64, F64)) {
   tab.point_at(css(drawing), from.0, from.1)
