@@ -196,6 +196,54 @@ pub fn Bench.adjusted(self, control: Control, value: Int) -> Bench? {
   Bench { shot, camera_place: @camera_place, framing }
 }
 
+// The lenses that can frame Mabel as the first portrait does. A shorter one would have to stand too
+// near the hollyhock.
+pub type PortraitLens = Int where 37 <= it <= 200
+
+// The bench from which the essay's walk to this lens sets out. If the reader's own changes have put
+// the first portrait out of reach, it starts over from there, but she keeps her limit.
+pub fn Bench.ready_to_walk(self, focal_length: PortraitLens) -> Bench {
+  claim never panics
+  claim terminates
+
+  // Whatever she did before, the walk ends on the first portrait's framing and garden, with her
+  // limit.
+  spec mabel = 30 * focal_length
+  claim result.adjusted(:focal_length, focal_length) is some(end)
+    and end.shot.lens.focal_length == focal_length
+    and end.shot.lens.focus == mabel
+    and end.shot.viewpoint.subject == mabel
+    and end.shot.viewpoint.flower == mabel - 700
+    and end.shot.viewpoint.tree == mabel + 6000
+    and end.shot.sensor == :full
+    and end.shot.limit == @shot.limit
+
+  // She loses her own settings only if she has to.
+  spec now = @shot.viewpoint
+  spec can_go_on = now.flower == now.subject - 700
+    and now.tree == now.subject + 6000
+    and @shot.sensor == :full
+    and focal_length * now.subject / @shot.lens.focal_length == mabel
+    and @has_room_at(mabel)
+  claim if can_go_on {
+    result.shot == Shot { ..@shot, lens: Lens { ..@shot.lens, focus: now.subject } }
+      and result.camera_place == @camera_place
+  } else {
+    result.shot == Shot { ..first_shot, limit: @shot.limit }
+  }
+
+  distance = focal_length * first_shot.viewpoint.subject / first_shot.lens.focal_length
+  var start = copy self
+  start.keep_framing(true)
+  reached = start.adjusted(:focal_length, focal_length)?.value(:walk)
+  if reached != distance or @shot.sensor != first_shot.sensor {
+    start = Bench(Shot { ..first_shot, limit: @shot.limit })
+    start.keep_framing(true)
+  }
+
+  start
+}
+
 pub proof fn a_control_takes_the_value_that_it_has(bench: Bench, control: Control) {
   claim bench.adjusted(control, bench.value(control)) is not none
 

@@ -1,5 +1,5 @@
 // The state of the reader's camera. Every slider, handle and button changes it through this file.
-import ./bench { Bench, Control, first_shot }
+import ./bench { Bench, Control, PortraitLens, first_shot }
 import ./notches
 import ./shot { Sensor, Shot }
 import ./words
@@ -53,17 +53,9 @@ pub fn zoom_in_place(focal_length: Int) {
   glide(:focal_length, focal_length, time: 1500ms)
 }
 
-// Walks until this lens frames Mabel as the first portrait does. If the reader's own changes have
-// put that out of reach, the walk starts over from that portrait, but she keeps her limit.
-pub fn walk_for_lens(focal_length: Int) {
-  distance = focal_length * first_shot.viewpoint.subject / first_shot.lens.focal_length
-  keep_framing(true)
-  reached = @setup.adjusted(:focal_length, focal_length)?.value(:walk)
-  if reached != distance or @setup.shot.sensor != first_shot.sensor {
-    load(Shot { ..first_shot, limit: @setup.shot.limit })
-    keep_framing(true)
-  }
-
+// Walks until this lens frames Mabel as the first portrait does.
+pub fn walk_for_lens(focal_length: PortraitLens) {
+  @setup = @setup.ready_to_walk(focal_length)
   glide(:focal_length, focal_length, time: 2s)
 }
 
