@@ -17,10 +17,9 @@ It's written in Stet, whose pages are experimental, and it has only been tried i
 The spec doesn't settle these, and the claims allow each of them. Please decide them before a release.
 
 1. **May the essay discard what the reader has set up?** Its three limits load a whole shot. A walk that starts over resets her f-number and sensor, and puts the things back. There's no undo, and a reload resets the camera too. It could be saved, with a way back.
-2. **Should the essay's walk always start over?** If she has only moved the tree or the hollyhock, it leaves them there. A tree right behind Mabel then doesn't loom as the essay says.
-3. **Should the caption name an overlap that's outside the picture?** At 200 mm on the half-size sensor, it says that the hollyhock overlaps Mabel, with no hollyhock in view. It could add "outside the frame", but then a zoom would change its words.
-4. **Should the focus go back to its spot after she walks past it?** Focus at 1 m, walk in to 1.1 m from Mabel and back, and it's at 2.3 m. The camera could remember the spot.
-5. **Is the rounding fine enough?** The thinnest zones read "0 cm", which could be "under 2 mm". Views that are 1,044 and 1,044.6 mm wide would be listed as constant. No pair is like that, and a test refuses one, but the widths could be compared exactly and given more digits.
+2. **Should the caption name an overlap that's outside the picture?** At 200 mm on the half-size sensor, it says that the hollyhock overlaps Mabel, with no hollyhock in view. It could add "outside the frame", but then a zoom would change its words.
+3. **Should the focus go back to its spot after she walks past it?** Focus at 1 m, walk in to 1.1 m from Mabel and back, and it's at 2.3 m. The camera could remember the spot.
+4. **Is the rounding fine enough?** The thinnest zones read "0 cm", which could be "under 2 mm". Views that are 1,044 and 1,044.6 mm wide would be listed as constant. No pair is like that, and a test refuses one, but the widths could be compared exactly and given more digits.
 
 ## The rules that it keeps
 
@@ -45,6 +44,11 @@ The spec doesn't settle these, and the claims allow each of them. Please decide 
 - Only tested: where the other notches are, and that each slider, handle and button asks for the right change.
 - Some buttons load a whole shot, so this rule doesn't cover them. "Reset the camera", the essay's three limits and "Try A on your camera" replace every setting. When the essay's walk starts over, it replaces all but the limit.
 
+**A walk button always ends on the first portrait's framing and garden, with the reader's blur limit.**
+- Proved: from any settings, the walk that's worked out ends on full frame, with Mabel in focus at 30 times the focal length, the hollyhock 0.7 m in front of her and the tree 6 m behind. The limit is the reader's.
+- Proved: it starts over just when it couldn't end there otherwise. That's when she has changed the framing, by the lens, the distance or the sensor, or when the hollyhock or the tree isn't that far from Mabel, or when the garden has no room left for the walk. It then starts from the first portrait, at f/2, and keeps only her limit. Any other walk keeps her f-number too.
+- Only tested: that the two buttons play that walk to its end.
+
 ### Where the proofs stop
 
 - The functions behind these rules are proved to return, with no panic or endless loop, as long as memory and time don't run out. That isn't proved of the notches or the rest of the page, where some indexes and sums are checked at run time.
@@ -59,7 +63,6 @@ The spec doesn't settle these, and the claims allow each of them. Please decide 
 - A saying is true if it holds when just one control is changed. A difference of less than a tenth of the smaller figure doesn't count. The reader's first answer stands until she clears them all.
 - The blur limit is measured on the sensor, and doesn't change by itself when the sensor does.
 - Walking keeps the focus on the same spot in the garden, but pushes it along once it's 0.4 m away. Moving the focus or Mabel, or changing the sensor, turns off "Keep Mabel the same size".
-- If the reader has changed the framing, by the lens, the distance or the sensor, the essay's walk starts over from the first portrait, but keeps her blur limit.
 - The lens is ideal, with no diffraction, and the exposure never changes. The things are flat, and the horizon is unlabeled scenery.
 - Lights are painted as discs of their blur circle's width, or their own if that's larger. The rest gets a Gaussian blur of the same variance.
 - The garden is drawn to scale. The ray diagram and the three gauges aren't.

@@ -233,10 +233,10 @@ pub fn Bench.ready_to_walk(self, focal_length: PortraitLens) -> Bench {
   }
 
   distance = focal_length * first_shot.viewpoint.subject / first_shot.lens.focal_length
+  portrait = shot.portrait(focal_length, @shot.lens.f_number, distance)
   var start = copy self
   start.keep_framing(true)
-  reached = start.adjusted(:focal_length, focal_length)?.value(:walk)
-  if reached != distance or @shot.sensor != first_shot.sensor {
+  if start.adjusted(:focal_length, focal_length)?.shot != Shot { ..portrait, limit: @shot.limit } {
     start = Bench(Shot { ..first_shot, limit: @shot.limit })
     start.keep_framing(true)
   }
