@@ -168,6 +168,27 @@ test "the reader's limit outlasts the buttons that don't name one, even if a wal
   expect settings(tab) == "1.5 m | f/2 | 100 µm | 1.5 m | 50 mm | Full frame"
 }
 
+test "a focus button doesn't cut the opening's move short" {
+  tab = open_tab("/")
+  tab.click("Narrow to f/22")
+  wait(450ms)
+  watch(tab, "Focus on the tree")
+  expect settings(tab) == "9 m | f/22 | 30 µm | 3 m | 100 mm | Full frame"
+  expect tab.texts(css(".readout"))[..2]
+    == ["Tree sharp 0 µm circle, 9 m away", "Mabel blurred 103 µm circle, 3 m away"]
+}
+
+test "a focus button that's pressed during a walk finds its thing from the walk's end" {
+  tab = open_tab("/")
+  tab.click("Walk back to 6 m")
+  wait(1s)
+  watch(tab, "Focus on the tree")
+  expect settings(tab) == "12 m | f/2 | 30 µm | 6 m | 200 mm | Full frame"
+  expect tab.texts(css(".readout"))[..2]
+    == ["Tree sharp 0 µm circle, 12 m away", "Mabel blurred 1,695 µm circle, 6 m away"]
+  expect not tab.is_checked("Keep Mabel the same size as I walk")
+}
+
 test "a slider, the switch or the reset button stops a walk that's under way" {
   tab = open_tab("/")
   tab.click("Walk back to 6 m")
