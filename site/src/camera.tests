@@ -1,0 +1,55 @@
+import test_tabs { BrowserTab, css, open_tab, wait }
+import ./reading { distances, settings }
+
+with test_tabs
+
+const same_size = "Keep Mabel the same size as I walk"
+
+// The longest move takes two seconds, and starts and ends on a frame.
+const long_enough = 3s
+
+fn open_slow_tab() -> BrowserTab {
+  tab = open_tab("/")
+  tab.set_frame_rate(4)
+  tab
+}
+
+// They're read from the page, so that a new one is tried too.
+fn essay_buttons(tab: BrowserTab) -> List<Text> { tab.texts(css(".tries button")) }
+
+// Presses these buttons from the first portrait, pausing after each, and says where that leaves the
+// camera once it has stopped.
+fn outcome(tab: BrowserTab, presses: [(Text, Duration)]) -> (Text, List<F64>, Bool) {
+  tab.click("Reset the camera")
+  for (button, pause) in presses {
+    tab.click(button)
+    wait(pause)
+  }
+
+  wait(long_enough)
+  (settings(tab), distances(tab), tab.is_checked(same_size))
+}
+
+fn expect_same_as_waiting(tab: BrowserTab, presses: [(Text, Duration)]) {
+  expect outcome(tab, presses) == outcome(tab, presses.map(((button, _)) => (button, long_enough)))
+}
+
+test "each of the essay's buttons can be pressed in the middle of each kind of move" {
+  set_time_limit(120s)
+  first = each("Focus on the tree", "Narrow to f/22", "Zoom out to 35 mm", "Walk back to 6 m")
+  tab = open_slow_tab()
+  expect essay_buttons(tab).size == 12
+  for second in essay_buttons(tab) { expect_same_as_waiting(tab, [(first, 600ms), (second, 0s)]) }
+}
+
+data Press { button: u8, pause: u8 }
+
+test "where the essay's buttons leave the camera doesn't depend on their pace" (run: [Press; 5]) {
+  set_time_limit(120s)
+  tab = open_slow_tab()
+  buttons = essay_buttons(tab)
+  expect_same_as_waiting(
+    tab,
+    run.map(press => (buttons[Int(press.button) % buttons.size], 10ms * Int(press.pause))),
+  )
+}
