@@ -49,6 +49,10 @@ The spec doesn't settle these, and the claims allow each of them. Please decide 
 - Proved: it starts over just when it couldn't end there otherwise. That's when she has changed the framing, by the lens, the distance or the sensor, or when the hollyhock or the tree isn't that far from Mabel, or when the garden has no room left for the walk. It then starts from the first portrait, at f/2, and keeps only her limit. Any other walk keeps her f-number too.
 - Only tested: that the two buttons play that walk to its end.
 
+**Where the essay's buttons leave the camera never depends on how fast they're pressed.**
+- A button that's pressed during a move takes that move straight to its end, and then starts its own. A slider, a handle, an arrow key or the switch stops a move where it is, and no later button finishes it.
+- Only tested: hurried presses are compared with patient ones, for every button in the middle of each kind of move, and for generated runs of five.
+
 ### Where the proofs stop
 
 - The functions behind these rules are proved to return, with no panic or endless loop, as long as memory and time don't run out. That isn't proved of the notches or the rest of the page, where some indexes and sums are checked at run time.

@@ -1,39 +1,71 @@
 // The state of the reader's camera. Every slider, handle and button changes it through this file.
 import ./bench { Bench, Control, PortraitLens, first_shot }
 import ./notches
+import ./optics { FNumber, FocalLength }
+import ./scene { Thing }
 import ./shot { Sensor, Shot }
 import ./words
 
 pub var setup = Bench(first_shot)
 pub live current = @setup.shot
 
+// Where the move that's under way will end.
+var destination: Bench? = none
+
 // Turns a control to the notch that's nearest to `wanted`.
 pub fn turn(control: Control, wanted: Int) {
-  glide.stop()
+  stop()
   notch =
     notches.nearest(notches.all(@setup, control), wanted) else panic("a control has no notches")
-  set(control, notch)
+  @setup = turned(control, notch)
 }
 
-// A notch is always allowed, and so is each value on a glide's way to an allowed one.
-fn set(control: Control, value: Int) {
-  @setup = @setup.adjusted(control, value) else panic("{control.name} refused {value}")
+// A notch is always allowed, and so is each value on a move's way to an allowed one.
+fn turned(control: Control, value: Int) -> Bench {
+  @setup.adjusted(control, value) else panic("{control.name} refused {value}")
 }
 
 pub fn keep_framing(is_kept: Bool) {
-  glide.stop()
+  stop()
   @setup.keep_framing(is_kept)
 }
 
 pub fn load(shot: Shot) {
-  glide.stop()
+  stop()
   @setup = Bench(shot)
 }
 
-// Turns a control smoothly. Any other change stops it, so it never fights the reader's hand.
-pub action glide(control: Control, target: Int, time: Duration = 900ms) {
+// Leaves a move where it has got to, for good.
+fn stop() {
+  play.stop()
+  @destination = none
+}
+
+// What the essay's buttons can show. A zoom stands still, and a walk goes on until its lens frames
+// Mabel as the first portrait does.
+pub type Move = focus(Thing) | opening(FNumber) | zoom(FocalLength) | walk(PortraitLens)
+
+// Makes a move smoothly. Any other kind of change stops it, so it never fights the reader's hand.
+pub action play(move: Move) {
   restart if running
 
+  // An unfinished move jumps to its end, so this one is worked out as if the reader had waited.
+  if @destination is some(earlier) { @setup = earlier }
+  (control, target, time) = match move {
+    :focus(thing) => (Control.focus, Int(@setup.shot.distance(thing)), 900ms)
+    :opening(f_number) => (Control.opening, f_number, 900ms)
+    :zoom(focal_length) => {
+      @setup.keep_framing(false)
+      (Control.focal_length, focal_length, 1500ms)
+    }
+    :walk(focal_length) => {
+      @setup = @setup.ready_to_walk(focal_length)
+      (Control.focal_length, focal_length, 2s)
+    }
+  }
+
+  end = turned(control, target)
+  @destination = end
   if not Window.matches_media("(prefers-reduced-motion: reduce)") {
     from = F64(@setup.value(control))
     started = await Window.next_frame()
@@ -41,22 +73,12 @@ pub action glide(control: Control, target: Int, time: Duration = 900ms) {
       progress = (await Window.next_frame() - started) / F64(time.ms())
       if progress >= 1.0 { break }
       eased = progress * progress * (3.0 - 2.0 * progress)
-      set(control, (from * (F64(target) / from).pow(eased)).round().to_int_clamped())
+      @setup = turned(control, (from * (F64(target) / from).pow(eased)).round().to_int_clamped())
     }
   }
 
-  set(control, target)
-}
-
-pub fn zoom_in_place(focal_length: Int) {
-  keep_framing(false)
-  glide(:focal_length, focal_length, time: 1500ms)
-}
-
-// Walks until this lens frames Mabel as the first portrait does.
-pub fn walk_for_lens(focal_length: PortraitLens) {
-  @setup = @setup.ready_to_walk(focal_length)
-  glide(:focal_length, focal_length, time: 2s)
+  @setup = end
+  @destination = none
 }
 
 // A control's value, in words.

@@ -42,6 +42,11 @@ test "each of the essay's buttons can be pressed in the middle of each kind of m
   for second in essay_buttons(tab) { expect_same_as_waiting(tab, [(first, 600ms), (second, 0s)]) }
 }
 
+test "a move that hasn't had its first frame is still finished" {
+  (ended, _, _) = outcome(open_slow_tab(), [("Narrow to f/22", 0s), ("Focus on the tree", 0s)])
+  expect ended == "9 m | f/22 | 30 µm | 3 m | 100 mm | Full frame"
+}
+
 data Press { button: u8, pause: u8 }
 
 test "where the essay's buttons leave the camera doesn't depend on their pace" (run: [Press; 5]) {
@@ -52,4 +57,28 @@ test "where the essay's buttons leave the camera doesn't depend on their pace" (
     tab,
     run.map(press => (buttons[Int(press.button) % buttons.size], 10ms * Int(press.pause))),
   )
+}
+
+test "a move that the reader has stopped isn't finished, even by the essay's next button" {
+  set_time_limit(120s)
+  tab = open_slow_tab()
+  tab.click(css("#saying-big_sensor button", text: "True"))
+  tab.click("Narrow to f/22")
+  wait(600ms)
+  expect 2.0 < reading.figure(tab.texts(css(".slider b"))[1]) < 22.0
+  match each(0..7) {
+    0 => tab.type("Blur limit", "0")
+    1 => reading.drag(tab, "#garden", (128.0, 150.0), (240.0, 150.0))
+    2 => tab.press_in("The photographer", "right")
+    3 => tab.click(same_size)
+    4 => tab.click("Reset the camera")
+    5 => tab.click("Try A on your camera")
+    else => tab.click("Try B on your camera")
+  }
+
+  stopped = settings(tab)
+  wait(long_enough)
+  tab.click("Focus on Mabel")
+  wait(long_enough)
+  expect settings(tab) == stopped and not stopped.contains("f/22")
 }

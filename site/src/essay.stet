@@ -24,11 +24,7 @@ view Focus() {
     </p>
     <div class="tries">
       for thing in Thing.all.reversed() {
-        <Try
-          lead="Focus on"
-          text={thing.phrase}
-          on.click={camera.glide(:focus, camera.current.distance(thing))}
-        />
+        <Try lead="Focus on" text={thing.phrase} on.click={camera.play(:focus(thing))}/>
       }
     </div>
   </section>
@@ -46,8 +42,8 @@ view Opening() {
       "So at the same f-number, a longer lens has a wider hole. Keep that in mind."
     </p>
     <div class="tries">
-      <Try lead="Narrow to" text="f/22" on.click={camera.glide(:opening, 220)}/>
-      <Try lead="Open to" text="f/1.4" on.click={camera.glide(:opening, 14)}/>
+      <Try lead="Narrow to" text="f/22" on.click={camera.play(:opening(220))}/>
+      <Try lead="Open to" text="f/1.4" on.click={camera.play(:opening(14))}/>
     </div>
   </section>
 }
@@ -103,8 +99,8 @@ view Zoom() {
       </figcaption>
     </figure>
     <div class="tries">
-      <Try lead="Zoom out to" text="35 mm" on.click={camera.zoom_in_place(35)}/>
-      <Try lead="Zoom in to" text="150 mm" on.click={camera.zoom_in_place(150)}/>
+      <Try lead="Zoom out to" text="35 mm" on.click={camera.play(:zoom(35))}/>
+      <Try lead="Zoom in to" text="150 mm" on.click={camera.play(:zoom(150))}/>
     </div>
   </section>
 }
@@ -119,8 +115,8 @@ view Walk() {
       "The hollyhock slides across her shoulder, and the tree looms up behind her."
     </p>
     <div class="tries">
-      <Try lead="Walk in to" text="1.5 m" on.click={camera.walk_for_lens(50)}/>
-      <Try lead="Walk back to" text="6 m" on.click={camera.walk_for_lens(200)}/>
+      <Try lead="Walk in to" text="1.5 m" on.click={camera.play(:walk(50))}/>
+      <Try lead="Walk back to" text="6 m" on.click={camera.play(:walk(200))}/>
     </div>
     <dl id="walk-figures">
       <div><dt>"The tree's blur circle"</dt><dd>{words.microns(@current.blur(:tree))}</dd></div>

@@ -12,7 +12,7 @@ const f_numbers: List<Int> = [
 // The things and the focus share one grid on the ground, so the focus can land right on each.
 const grid = 100
 
-// The values that a control can take just now, from the least to the greatest. A glide or a walk
+// The values that a control can take just now, from the least to the greatest. A button or a walk
 // can leave it between the usual ones, and then there's a notch there too.
 pub fn all(bench: Bench, control: Control) -> List<Int> {
   // A slider has a place for the value that it's showing, and none for one that would be refused.
