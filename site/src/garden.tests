@@ -38,6 +38,24 @@ test "the green band and both figures for the depth follow the reader's limit" {
   expect tab.texts(css("#walk-figures dd")) == ["1,150 µm", "10.0 cm", "34.8 cm"]
 }
 
+test "a zone that's too thin to measure is under 2 mm deep, and a thicker one has its figure" {
+  tab = open_tab("/")
+  tab.type("Focus", "0")
+  expect tab.has_text(
+    css("#zone"),
+    "Sharp from 0.4 m to 0.4 m, so the depth of field is under 2 mm.",
+  )
+  expect tab.texts(css("#walk-figures dd")).last() == "under 2 mm"
+
+  tab.type("Opening", "9")
+  expect settings(tab) == "0.4 m | f/4 | 30 µm | 3 m | 100 mm | Full frame"
+  expect tab.has_text(
+    css("#zone"),
+    "Sharp from 0.399 m to 0.401 m, so the depth of field is 0.2 cm.",
+  )
+  expect tab.texts(css("#walk-figures dd")).last() == "0.2 cm"
+}
+
 test "the focus can be dragged to the tree, and the tree dragged out of it" {
   tab = open_tab("/")
   reading.drag(tab, "#garden", (464.0, 16.0), (128.0, 16.0))
