@@ -47,6 +47,9 @@ pub fn depth(zone: Zone) -> Text {
     result == "endless"
   }
 
+  // Every lens has some depth of field, so the reader is never told that it has none.
+  claim amount_in(result, "m") != 0 and amount_in(result, "cm") != 0
+
   length = zone.depth() else return "endless"
   if length < 1000 { with_unit(thousandths(100 * length), "cm") } else { meters(length) }
 }
