@@ -19,18 +19,17 @@ The spec doesn't settle these, and the claims allow each of them. Please decide 
 1. **May the essay discard what the reader has set up?** Its three limits load a whole shot. A walk that starts over resets her f-number and sensor, and puts the things back. There's no undo, and a reload resets the camera too. It could be saved, with a way back.
 2. **Should the caption name an overlap that's outside the picture?** At 200 mm on the half-size sensor, it says that the hollyhock overlaps Mabel, with no hollyhock in view. It could add "outside the frame", but then a zoom would change its words.
 3. **Should the focus go back to its spot after she walks past it?** Focus at 1 m, walk in to 1.1 m from Mabel and back, and it's at 2.3 m. The camera could remember the spot.
-4. **Is the rounding fine enough?** The thinnest zones read "0 cm", which could be "under 2 mm". Views that are 1,044 and 1,044.6 mm wide would be listed as constant. No pair is like that, and a test refuses one, but the widths could be compared exactly and given more digits.
 
 ## The rules that it keeps
 
 **A thing is labeled sharp exactly when its blur circle is within the chosen limit.**
 - Proved: the label follows the thin-lens formula exactly, for each thing at its own distance. So do the sentence that names what's sharp and each picture's description. A circle's width is rounded up to whole microns, and the label never contradicts that number. Whatever is focused on is sharp.
-- Proved: the sharp zone's ends are the formula's, rounded inward to whole millimeters, and a thing is in the zone just when it's sharp. The depth of field is taken between those rounded ends. It's never more than the true depth, and is short of it by less than 2 mm, so the very thinnest zones read "0 cm".
+- Proved: the sharp zone's ends are the formula's, rounded inward to whole millimeters, and a thing is in the zone just when it's sharp. The depth of field is taken between those rounded ends. It's never more than the true depth, and is short of it by less than 2 mm. Where the rounded ends meet, it reads "under 2 mm", which is then true. It never reads as zero.
 - Only tested: that the formula agrees with a traced ray.
 
 **Each comparison lists every setting that differs between its two pictures.**
 - Proved: for any two shots, a setting has a row exactly when its values differ, and each of the others is listed as constant. There are no rows only if the shots are the same. Each row has A's own value and B's own, and the two are never written alike. Each number reads back as that value, in the unit that it names.
-- The widths of the opening and the view follow from the other settings. They're rounded down to the micron and the millimeter before they're compared or written, so a smaller difference can count as constant. It's tested that none does in the 16 pairs.
+- The widths of the opening and the view follow from the other settings. They're rounded down to the micron and the millimeter before they're compared or written, so a smaller difference can count as constant, as views of 1,044 and 1,044.6 mm would. That's intended. It's tested that none does in the 16 pairs.
 - Only tested: that each setting has the right name, and that each pair keeps the settings that it highlights.
 
 **Changing focal length from a fixed position never changes which things overlap.**

@@ -2,7 +2,7 @@
 must not panic
 
 import ./numerals { Amount, amount_in, read_number, thousandths, whole, with_unit }
-import ./optics { FNumber, Zone }
+import ./optics { BlurLimit, FNumber, Lens, Zone }
 import ./scene { Thing }
 import ./shot { Shot }
 
@@ -42,7 +42,11 @@ pub fn depth(zone: Zone) -> Text {
   claim never panics
   claim terminates
   claim if zone.depth() is some(length) {
-    amount_in(result, "m") == length or amount_in(result, "cm") == 100 * length
+    if length == 0 {
+      result == "under 2 mm"
+    } else {
+      amount_in(result, "m") == length or amount_in(result, "cm") == 100 * length
+    }
   } else {
     result == "endless"
   }
@@ -51,7 +55,19 @@ pub fn depth(zone: Zone) -> Text {
   claim amount_in(result, "m") != 0 and amount_in(result, "cm") != 0
 
   length = zone.depth() else return "endless"
+  if length == 0 { return "under 2 mm" }
   if length < 1000 { with_unit(thousandths(100 * length), "cm") } else { meters(length) }
+}
+
+// The true depth is 2 h s (s − f) / (h² − (s − f)²), in the terms of the lemma that this uses.
+pub proof fn under_2_mm_is_said_only_when_true(lens: Lens, limit: BlurLimit) {
+  spec h = 10_000 * lens.focal_length * lens.focal_length
+  spec reach = limit * lens.f_number * (lens.focus - lens.focal_length)
+  claim if depth(lens.sharp_zone(limit)) == "under 2 mm" {
+    0 < 2 * h * lens.focus * reach < 2 * (h * h - reach * reach)
+  }
+
+  optics.depth_is_short_by_less_than_2_mm(lens, limit)
 }
 
 pub fn extent(zone: Zone) -> Text {
@@ -139,6 +155,7 @@ pub proof fn only_the_viewpoint_decides_the_caption(one: Shot, other: Shot) {
 expect [3000, 2300, 3053, 400].map(meters) == ["3 m", "2.3 m", "3.053 m", "0.4 m"]
 expect [14, 20, 100].map(f_stop) == ["f/1.4", "f/2", "f/10"]
 expect depth(Zone { near: 2949, far: 3053 }) == "10.4 cm"
+expect depth(Zone { near: 400, far: 401 }) == "0.1 cm"
 expect extent(Zone { near: 1500, far: none }) == "1.5 m to the horizon"
 
 expect [10, 50, 1010, 14_000, 1_234_500].map(meters)
