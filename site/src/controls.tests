@@ -1,5 +1,5 @@
 import test_tabs { css, open_tab, wait }
-import ./reading { labels, number, settings }
+import ./reading { caption, labels, number, settings }
 
 with test_tabs
 
@@ -41,6 +41,21 @@ test "zooming leaves the overlaps alone, and walking changes them" {
   tab.type("Distance to Mabel", "4")
   expect settings(tab) == "1.5 m | f/2 | 30 µm | 1.5 m | 200 mm | Full frame"
   expect tab.is_visible("From here, Mabel overlaps the tree.")
+}
+
+test "the caption says that an overlap may be out of frame, whether or not it is" {
+  tab = open_tab("/")
+  for (lens, sensor) in [("176", "0"), ("0", "2")] {
+    tab.type("Focal length", lens)
+    tab.type("Sensor", sensor)
+    expect caption(tab)
+      == "From here, in or out of frame, the hollyhock overlaps Mabel, and Mabel overlaps the tree."
+  }
+
+  tab.set_frame_rate(10)
+  tab.click("Walk in to 1.5 m")
+  wait(2500ms)
+  expect caption(tab) == "From here, in or out of frame, Mabel overlaps the tree."
 }
 
 test "the switch ties the lens to the walk, until the focus is moved or the camera is reset" {

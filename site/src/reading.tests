@@ -19,6 +19,8 @@ pub fn settings(tab: BrowserTab) -> Text { tab.texts(css(".slider b")).join(" | 
 // The labels of the tree, Mabel and the hollyhock.
 pub fn labels(tab: BrowserTab) -> Text { tab.texts(css(".readout .label")).join(" ") }
 
+pub fn caption(tab: BrowserTab) -> Text { tab.texts(css("#picture figcaption"))[0] }
+
 // How many meters away the tree, Mabel and the hollyhock are.
 pub fn distances(tab: BrowserTab) -> List<F64> {
   tab.texts(css(".readout small span:last-child")).map(text => figure(text))
