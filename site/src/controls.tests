@@ -1,5 +1,6 @@
-import test_tabs { css, open_tab, wait }
-import ./reading { caption, labels, number, settings }
+import test_tabs { BrowserTab, css, open_tab, wait }
+import ./reading { caption, labels, number, numbers, settings }
+import ./scene { Thing }
 
 with test_tabs
 
@@ -56,6 +57,37 @@ test "the caption says that an overlap may be out of frame, whether or not it is
   tab.click("Walk in to 1.5 m")
   wait(2500ms)
   expect caption(tab) == "From here, in or out of frame, Mabel overlaps the tree."
+}
+
+// Whether all of a thing is drawn to one side of the picture, which is 600 units wide.
+fn is_out_of_frame(tab: BrowserTab, thing: Thing) -> Bool {
+  scale = numbers(tab, "#picture .layer-{thing.name} .paint", "transform")[0]
+  thing.outline().all(shape => scale * F64(shape.right + shape.radius) < -300.0)
+    or thing.outline().all(shape => scale * F64(shape.left - shape.radius) > 300.0)
+}
+
+test "the caption warns of any thing that it names and the frame leaves out, and ignores a zoom" {
+  set_time_limit(120s)
+  tab = open_tab("/")
+  var unseen = 0
+  for place in ["0", "19", "24", "59"] {
+    tab.type("Distance to Mabel", place)
+    before = caption(tab)
+    for sensor in ["0", "1", "2"] {
+      tab.type("Sensor", sensor)
+      for lens in ["0", "111", "176"] {
+        tab.type("Focal length", lens)
+        expect caption(tab) == before
+        for thing in Thing.all {
+          if not (before.contains(thing.phrase) and is_out_of_frame(tab, thing)) { continue }
+          expect before.contains("out of frame")
+          unseen += 1
+        }
+      }
+    }
+  }
+
+  expect unseen > 0
 }
 
 test "the switch ties the lens to the walk, until the focus is moved or the camera is reset" {
