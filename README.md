@@ -17,8 +17,7 @@ It's written in Stet, whose pages are experimental, and it has only been tried i
 The spec doesn't settle these, and the claims allow each of them. Please decide them before a release.
 
 1. **May the essay discard what the reader has set up?** Its three limits load a whole shot. A walk that starts over resets her f-number and sensor, and puts the things back. There's no undo, and a reload resets the camera too. It could be saved, with a way back.
-2. **Should the caption name an overlap that's outside the picture?** At 200 mm on the half-size sensor, it says that the hollyhock overlaps Mabel, with no hollyhock in view. It could add "outside the frame", but then a zoom would change its words.
-3. **Should the focus go back to its spot after she walks past it?** Focus at 1 m, walk in to 1.1 m from Mabel and back, and it's at 2.3 m. The camera could remember the spot.
+2. **Should the focus go back to its spot after she walks past it?** Focus at 1 m, walk in to 1.1 m from Mabel and back, and it's at 2.3 m. The camera could remember the spot.
 
 ## The rules that it keeps
 
@@ -62,7 +61,7 @@ The spec doesn't settle these, and the claims allow each of them. Please decide 
 
 ## What was decided
 
-- Overlap is judged by outlines, before blur and before the frame crops them. A long lens can leave an overlap outside the picture, and it's still listed.
+- Overlap is judged by outlines, before blur and before the frame crops them. A long lens can leave an overlap outside the picture, and it's still listed. So the caption always begins "From here, in or out of frame", and no zoom from one spot changes it.
 - A saying is true if it holds when just one control is changed. A difference of less than a tenth of the smaller figure doesn't count. The reader's first answer stands until she clears them all.
 - The blur limit is measured on the sensor, and doesn't change by itself when the sensor does.
 - Walking keeps the focus on the same spot in the garden, but pushes it along once it's 0.4 m away. Moving the focus or Mabel, or changing the sensor, turns off "Keep Mabel the same size".

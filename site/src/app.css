@@ -2,8 +2,13 @@
 .spread { display: grid; grid-template-columns: minmax(0, 44rem); justify-content: center; gap: 0.8rem }
 .workbench { display: contents }
 
-/* This sentence can grow to two lines in the middle of a drag, and nothing below should move. */
+/* This sentence can grow by a line or two in the middle of a drag, and nothing below should move. */
+.picture { container-type: inline-size }
 .picture figcaption { min-height: 2lh }
+
+@container (width < 24rem) {
+  .picture figcaption { min-height: 3lh }
+}
 
 header { padding-top: 1.8rem }
 header p { margin: 0; font: italic 1.15rem/1.45 var(--font-heading); color: var(--handle) }
@@ -19,7 +24,7 @@ h1 { margin: 0 0 1rem; font-size: clamp(2.4rem, 4vw, 3.3rem); line-height: 1 }
   .picture { position: sticky; top: 0 }
 
   /* Whatever gets the focus is scrolled clear of the picture, with room for its caption and a label. */
-  .spread :global(:is(button, input, [role="slider"])) { scroll-margin-top: calc(var(--picture-width) * 2 / 3 + 5rem) }
+  .spread :global(:is(button, input, [role="slider"])) { scroll-margin-top: calc(var(--picture-width) * 2 / 3 + 6rem) }
 }
 
 /* On a wide one the essay scrolls past the workbench, which is sized to fit the window's height. */

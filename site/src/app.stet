@@ -42,7 +42,7 @@ view Workbench() {
     </figure>
     <figure class="picture" id="picture" tabindex="-1">
       <Photo shot={camera.current} number={0}/>
-      <figcaption>"From here, {words.overlaps(camera.current)}."</figcaption>
+      <figcaption>"From here, in or out of frame, {words.overlaps(camera.current)}."</figcaption>
     </figure>
     <Readouts/>
     <Garden/>

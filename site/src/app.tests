@@ -77,6 +77,16 @@ test "a slider stays where it is while the figures above it change" {
   }
 }
 
+test "the longest caption takes no more room than the first" {
+  (width, height) = each((320, 600), (390, 800), (1024, 768), (1280, 600), (1366, 768))
+  tab = open_tab("/")
+  tab.resize(width, height)
+  before = tab.bounding_box(css("#picture")).height
+  reading.drag(tab, "#garden", (128.0, 150.0), (600.0, 150.0))
+  expect reading.caption(tab).ends_with("overlaps the tree, and Mabel overlaps the tree.")
+  expect tab.bounding_box(css("#picture")).height == before
+}
+
 test "nothing that a restless reader does breaks the page" {
   set_time_limit(120s)
   open_tab("/").run_random_steps(40)

@@ -36,12 +36,14 @@ test "zooming leaves the overlaps alone, and walking changes them" {
   tab = open_tab("/")
   for notch in ["0", "40", "176"] {
     tab.type("Focal length", notch)
-    expect tab.is_visible("From here, the hollyhock overlaps Mabel, and Mabel overlaps the tree.")
+    expect tab.is_visible(
+      "From here, in or out of frame, the hollyhock overlaps Mabel, and Mabel overlaps the tree."
+    )
   }
 
   tab.type("Distance to Mabel", "4")
   expect settings(tab) == "1.5 m | f/2 | 30 µm | 1.5 m | 200 mm | Full frame"
-  expect tab.is_visible("From here, Mabel overlaps the tree.")
+  expect tab.is_visible("From here, in or out of frame, Mabel overlaps the tree.")
 }
 
 test "the caption says that an overlap may be out of frame, whether or not it is" {

@@ -139,8 +139,8 @@ test "no zoom changes the caption, even when all three things overlap" {
     tab.type("Focal length", "{focal_length - 24}")
     expect settings(tab) == "3 m | f/2 | 30 µm | 3 m | {focal_length} mm | Full frame"
     expect tab.texts(css("#picture figcaption")) == [
-      "From here, the hollyhock overlaps Mabel, and the hollyhock overlaps the tree, "
-        + "and Mabel overlaps the tree.",
+      "From here, in or out of frame, the hollyhock overlaps Mabel, "
+        + "and the hollyhock overlaps the tree, and Mabel overlaps the tree.",
     ]
   }
 }
