@@ -168,6 +168,19 @@ test "the reader's limit outlasts the buttons that don't name one, even if a wal
   expect settings(tab) == "1.5 m | f/2 | 100 µm | 1.5 m | 50 mm | Full frame"
 }
 
+test "the essay says beforehand that the limits and the walk can replace the reader's settings" {
+  tab = open_tab("/")
+  expect tab.has_text(
+    css("section", showing: "Decide what counts as sharp"),
+    "These buttons all set your camera to one picture, at 70 mm and f/22, "
+      + "and only the judge changes.",
+  )
+  warning = "If you've changed the framing or the garden, the walk starts over at f/2, "
+    + "and keeps only your blur limit."
+  expect tab.texts(css(".tries + #walk-warning small")) == [warning]
+  expect tab.count(css("button[aria-describedby=walk-warning]", showing: "Walk")) == 2
+}
+
 test "a focus button doesn't cut the opening's move short" {
   tab = open_tab("/")
   tab.click("Narrow to f/22")
