@@ -181,6 +181,27 @@ test "the essay says beforehand that the limits and the walk can replace the rea
   expect tab.count(css("button[aria-describedby=walk-warning]", showing: "Walk")) == 2
 }
 
+test "no button replaces the reader's f-number or sensor unless it, or the text by it, says so" {
+  set_time_limit(120s)
+  tab = open_tab("/")
+  tab.set_frame_rate(2)
+  for button in tab.texts(css(".tries button")) {
+    tab.type("Opening", "15")
+    tab.type("Sensor", "1")
+    text = tab.texts(css("article section")).filter(part => part.contains(button))[0]
+    tab.click(button)
+    wait(3s)
+    [_, f_stop, _, _, _, sensor] = tab.texts(css(".slider b")) else panic("there are six sliders")
+    if f_stop != "f/8" {
+      expect button.ends_with(f_stop) or text.contains(" {f_stop},")
+    }
+
+    if sensor != "APS-C" {
+      expect text.contains("set your camera") or text.contains("starts over")
+    }
+  }
+}
+
 test "a focus button doesn't cut the opening's move short" {
   tab = open_tab("/")
   tab.click("Narrow to f/22")
