@@ -16,8 +16,7 @@ It's written in Stet, whose pages are experimental, and it has only been tried i
 
 The spec doesn't settle these, and the claims allow each of them. Please decide them before a release.
 
-1. **May the essay discard what the reader has set up?** Its three limits load a whole shot. A walk that starts over resets her f-number and sensor, and puts the things back. There's no undo, and a reload resets the camera too. It could be saved, with a way back.
-2. **Should the focus go back to its spot after she walks past it?** Focus at 1 m, walk in to 1.1 m from Mabel and back, and it's at 2.3 m. The camera could remember the spot.
+1. **Should the focus go back to its spot after she walks past it?** Focus at 1 m, walk in to 1.1 m from Mabel and back, and it's at 2.3 m. The camera could remember the spot.
 
 ## The rules that it keeps
 
@@ -40,7 +39,7 @@ The spec doesn't settle these, and the claims allow each of them. Please decide 
 - Proved: while Mabel's size is being kept, she's in focus, at a distance in proportion to the focal length, to the millimeter. That holds her size to half a percent. A walk then stops at the first whole focal length that takes it far enough.
 - Proved: a control has a notch at the value that it's showing, and none at a value that it would refuse.
 - Only tested: where the other notches are, and that each slider, handle and button asks for the right change.
-- Some buttons load a whole shot, so this rule doesn't cover them. "Reset the camera", the essay's three limits and "Try A on your camera" replace every setting. When the essay's walk starts over, it replaces all but the limit.
+- Some buttons load a whole shot, so this rule doesn't cover them. "Reset the camera", the essay's three limits and "Try A on your camera" replace every setting. When the essay's walk starts over, it replaces all but the limit. There's no undo, and a reload resets the camera too. The essay says beside its buttons when they'll replace her settings.
 
 **A walk button always ends on the first portrait's framing and garden, with the reader's blur limit.**
 - Proved: from any settings, the walk that's worked out ends on full frame, with Mabel in focus at 30 times the focal length, the hollyhock 0.7 m in front of her and the tree 6 m behind. The limit is the reader's.

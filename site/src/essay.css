@@ -4,6 +4,7 @@ h2 { margin: 0; font-size: 1.45rem }
 h2::before { counter-increment: part; content: counter(part); margin-right: 0.6rem; color: var(--handle) }
 p { margin: 0; color: #d9dae6; font: 1.06rem/1.5 var(--font-heading) }
 .judgment { min-height: 2lh; color: var(--sharp); font: 0.85rem/1.4 var(--font-sans) }
+p small { display: block; color: var(--muted-foreground); font: 0.8rem/1.4 var(--font-sans) }
 dfn { color: white; font-weight: 600 }
 .tries { display: flex; gap: 0.4rem }
 button { display: grid; flex: 1; gap: 0; height: auto; padding: 0.4rem 0.5rem; border: 1px solid #f0d9a866; background: var(--panel); color: var(--handle); line-height: 1.25 }

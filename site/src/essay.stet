@@ -61,7 +61,8 @@ view Limit() {
     </p>
     <p>
       "Circles are measured on the sensor, in thousandths of a millimeter (µm). "
-      "These buttons all take the same picture, and only the judge changes."
+      "These buttons all set your camera to one picture, at 70 mm and f/22, "
+      "and only the judge changes."
     </p>
     <div class="tries">
       <Try lead="Poster" text="10 µm" on.click={camera.load(Shot { ..borderline, limit: 10 })}/>
@@ -115,9 +116,25 @@ view Walk() {
       "The hollyhock slides across her shoulder, and the tree looms up behind her."
     </p>
     <div class="tries">
-      <Try lead="Walk in to" text="1.5 m" on.click={camera.play(:walk(50))}/>
-      <Try lead="Walk back to" text="6 m" on.click={camera.play(:walk(200))}/>
+      <Try
+        lead="Walk in to"
+        text="1.5 m"
+        aria-describedby="walk-warning"
+        on.click={camera.play(:walk(50))}
+      />
+      <Try
+        lead="Walk back to"
+        text="6 m"
+        aria-describedby="walk-warning"
+        on.click={camera.play(:walk(200))}
+      />
     </div>
+    <p id="walk-warning">
+      <small>
+        "If you've changed the framing or the garden, the walk starts over at f/2, "
+        "and keeps only your blur limit."
+      </small>
+    </p>
     <dl id="walk-figures">
       <div><dt>"The tree's blur circle"</dt><dd>{words.microns(@current.blur(:tree))}</dd></div>
       <div>
