@@ -12,12 +12,6 @@ It's written in Stet, whose pages are experimental, and it has only been tried i
     stet test --thorough --scripts      # needs Chromium and Python 3
     stet release                        # writes the site to site/dist
 
-## Questions for the owner
-
-The spec doesn't settle these, and the claims allow each of them. Please decide them before a release.
-
-1. **Should the focus go back to its spot after she walks past it?** Focus at 1 m, walk in to 1.1 m from Mabel and back, and it's at 2.3 m. The camera could remember the spot.
-
 ## The rules that it keeps
 
 **A thing is labeled sharp exactly when its blur circle is within the chosen limit.**
@@ -47,7 +41,7 @@ The spec doesn't settle these, and the claims allow each of them. Please decide 
 - Only tested: that the two buttons play that walk to its end.
 
 **Where the essay's buttons leave the camera never depends on how fast they're pressed.**
-- A button that's pressed during a move takes that move straight to its end, and then starts its own. A slider, a handle, an arrow key or the switch stops a move where it is, and no later button finishes it.
+- A button that's pressed during a move takes that move straight to its end, and then starts its own. Moving a slider or a handle, by pointer or arrow key, stops a move where it is, and so does the switch. No later button finishes it.
 - Only tested: hurried presses are compared with patient ones, for every button in the middle of each kind of move, and for generated runs of five.
 
 ### Where the proofs stop
@@ -63,7 +57,7 @@ The spec doesn't settle these, and the claims allow each of them. Please decide 
 - Overlap is judged by outlines, before blur and before the frame crops them. A long lens can leave an overlap outside the picture, and it's still listed. So the caption always begins "From here, in or out of frame", and no zoom from one spot changes it.
 - A saying is true if it holds when just one control is changed. A difference of less than a tenth of the smaller figure doesn't count. The reader's first answer stands until she clears them all.
 - The blur limit is measured on the sensor, and doesn't change by itself when the sensor does.
-- Walking keeps the focus on the same spot in the garden, but pushes it along once it's 0.4 m away. Moving the focus or Mabel, or changing the sensor, turns off "Keep Mabel the same size".
+- Walking keeps the focus on the same spot in the garden, but pushes it along once it's 0.4 m away. It then doesn't return to its spot when she walks back. Moving the focus or Mabel, or changing the sensor, turns off "Keep Mabel the same size".
 - The lens is ideal, with no diffraction, and the exposure never changes. The things are flat, and the horizon is unlabeled scenery.
 - Lights are painted as discs of their blur circle's width, or their own if that's larger. The rest gets a Gaussian blur of the same variance.
 - The garden is drawn to scale. The ray diagram and the three gauges aren't.
