@@ -37,7 +37,8 @@ It's written in Stet, whose pages are experimental, and it has only been tried i
 
 **A walk button always ends on the first portrait's framing and garden, with the reader's blur limit.**
 - Proved: from any settings, the walk that's worked out ends on full frame, with Mabel in focus at 30 times the focal length, the hollyhock 0.7 m in front of her and the tree 6 m behind. The limit is the reader's.
-- Proved: it starts over just when it couldn't end there otherwise. That's when she has changed the framing, by the lens, the distance or the sensor, or when the hollyhock or the tree isn't that far from Mabel, or when the garden has no room left for the walk. It then starts from the first portrait, at f/2, and keeps only her limit. Any other walk keeps her f-number too.
+- Proved: it starts over just when the lens and the distance are out of that proportion, the sensor is smaller, the hollyhock or the tree isn't that far from Mabel, or the garden has no room left for the walk. It then starts from the first portrait, at f/2, and keeps only her limit. Any other walk keeps her f-number too.
+- The garden is measured from Mabel, so moving all three things alike doesn't count as changing it.
 - Only tested: that the two buttons play that walk to its end.
 
 **Where the essay's buttons leave the camera never depends on how fast they're pressed.**
