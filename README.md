@@ -3,6 +3,7 @@
 An essay on depth of field, with a camera to play with. Light from a hollyhock, a woman named Mabel and a tree is traced through a thin lens, and the picture that it makes is painted beside the rays.
 
 - **Work the camera.** Drag the lens, its opening, the focus, the three things or the photographer. The arrow keys move those too, and there are sliders. The essay's buttons show each idea, including a walk backward that keeps Mabel the same size.
+- **Compare two pictures of your own.** Keep the camera's picture as A or B, and "Your own pair" sets them side by side, with five figures. It stays in your browser, and a link sends it to the club.
 - **Judge six sayings.** Each one opens into pairs of pictures, where it holds and where it fails. Any of them can be loaded into your camera. Your answers stay in your browser.
 
 It's written in Stet, whose pages are experimental, and it has only been tried in Chromium.
@@ -21,8 +22,20 @@ It's written in Stet, whose pages are experimental, and it has only been tried i
 
 **Each comparison lists every setting that differs between its two pictures.**
 - Proved: for any two shots, a setting has a row exactly when its values differ, and each of the others is listed as constant. There are no rows only if the shots are the same. Each row has A's own value and B's own, and the two are never written alike. Each number reads back as that value, in the unit that it names.
-- The widths of the opening and the view follow from the other settings. They're rounded down to the micron and the millimeter before they're compared or written, so a smaller difference can count as constant, as views of 1,044 and 1,044.6 mm would. That's intended. It's tested that none does in the 16 pairs.
+- The widths of the opening and the view follow from the other settings, and are constant only if they're exactly equal. They're written rounded down, to the micron and the millimeter. If two that differ would be written alike, B reads "a shade wider" or "a shade narrower".
 - Only tested: that each setting has the right name, and that each pair keeps the settings that it highlights.
+
+**A verdict never contradicts the two figures beside it, and swapping the pictures only swaps the verdicts.**
+- It's judged on the figures as they're written. One is more if it's larger by at least a tenth of the smaller. Two zeros, or two endless depths, are about the same, and endless beats any other depth. "Under 2 mm" is about the same as anything up to 0.2 cm, and less than the rest.
+- The circle against the picture's width is the written circle over the sensor's width, to a tenth of a percent, with halves rounded up. The other four figures read as in the sayings.
+
+**A link shows exactly the two pictures that it was made from, or says that it can't. Opening it changes nothing of the reader's.**
+- A link that's cut short, unreadable or beyond the camera's limits is refused. No value is guessed or adjusted.
+- "Make this my pair" and "Close" both remove the shared pair, and a reload doesn't bring it back.
+
+**Her pair changes only when she keeps a picture, swaps, clears it or makes another pair hers.**
+- It outlasts a reload, "Reset the camera" and "Clear my answers".
+- During one of the essay's moves, she keeps the picture that it will end on, and the move goes on.
 
 **Changing focal length from a fixed position never changes which things overlap.**
 - Proved: the overlaps that are worked out are those of the outlines as the lens projects them, and the caption's words name just those. Any two shots from one position get the same words. The focal length control moves nothing, unless "Keep Mabel the same size" is on, when it walks the camera on purpose.
