@@ -20,6 +20,17 @@ pub fn whole(count: Int) -> Text {
   count.with_commas()
 }
 
+// Writes a count of tenths as a decimal, always with one place.
+pub fn tenths(count: Amount) -> Text {
+  claim never panics
+  claim terminates
+  claim read_number(result) == 100 * count and not result.bytes.has(' ')
+
+  proof decimal_without_commas(count / 10)
+  proof number_reads_back(count % 10, 1)
+  "{(count / 10).with_commas()}.{(count % 10).zero_pad(1)}"
+}
+
 // Writes a count of thousandths as a decimal, with no zeros at the end of its fraction.
 pub fn thousandths(count: Amount) -> Text {
   claim never panics
