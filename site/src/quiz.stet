@@ -3,11 +3,9 @@ import icons { Icon }
 import json { Json }
 import storage
 import widgets/tabs
-import widgets/toasts
-import ./camera
-import ./pair { Pair }
+import ./jumps
+import ./pair { TrialPair }
 import ./sayings { Saying }
-import ./shot { Shot }
 
 // What she answered, by the saying's name.
 data Answers { given: Map<Text, Bool> = Map() }
@@ -28,24 +26,7 @@ fn judge(saying: Saying, answer: Bool) {
 
 fn start_over() {
   @answers.set(Answers {})
-  Window.focus("sayings")
-  Window.scroll_to("sayings")
-}
-
-action borrow(shot: Shot, saying: Saying) {
-  restart if running
-
-  camera.load(shot)
-  Window.focus("picture")
-  Window.scroll_to("top")
-  if await toasts.show_with_button(
-    "Your camera is set for that picture.",
-    "Back to the saying",
-    duration: 30s,
-  ) {
-    Window.focus("saying-{saying.name}")
-    Window.scroll_to("saying-{saying.name}")
-  }
+  jumps.go_to("sayings")
 }
 
 fn truth(is_true: Bool) -> Str {
@@ -116,10 +97,10 @@ view Trials(saying: Saying) {
     }
   </tabs.Tabs>
   <tabs.Panel id="trials-{saying.name}">
-    <Pair
+    <TrialPair
       trial={saying.trials()[@chosen]}
       number={Int(saying) + 1}
-      on.borrow={borrow(value, saying)}
+      on.borrow={jumps.borrow(value, "saying-{saying.name}", "Back to the saying")}
     />
   </tabs.Panel>
 }
