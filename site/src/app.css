@@ -30,7 +30,7 @@ h1 { margin: 0 0 1rem; font-size: clamp(2.4rem, 4vw, 3.3rem); line-height: 1 }
 /* On a wide one the essay scrolls past the workbench, which is sized to fit the window's height. */
 @media (width >= 62rem) {
   .spread {
-    grid-template-columns: minmax(18rem, 26rem) min(70%, max(38rem, (100vh - 19rem) * 1.75));
+    grid-template-columns: minmax(18rem, 26rem) min(70%, max(38rem, (100vh - 21.3rem) * 1.75));
     gap: 0 2.2rem;
   }
 

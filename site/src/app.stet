@@ -4,6 +4,7 @@ import ./camera
 import ./controls { Controls }
 import ./essay { Essay }
 import ./garden { Garden }
+import ./own_pair { OwnPair }
 import ./photo { Photo }
 import ./quiz { Quiz }
 import ./ray_diagram { RayDiagram }
@@ -25,6 +26,7 @@ view Page() {
       <Workbench/>
       <Essay/>
     </div>
+    <OwnPair/>
     <Quiz/>
     <footer>
       "This lens is ideal and thin, and the three things are flat. A real lens has flaws, "

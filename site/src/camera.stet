@@ -12,6 +12,9 @@ pub live current = @setup.shot
 // Where the move that's under way will end.
 var destination: Bench? = none
 
+// The picture that the camera will have once it has stopped moving.
+pub live settled = (@destination else @setup).shot
+
 // Turns a control to the notch that's nearest to `wanted`.
 pub fn turn(control: Control, wanted: Int) {
   stop()

@@ -3,6 +3,7 @@ import icons { Icon }
 import ./bench { Control, first_shot }
 import ./camera
 import ./notches
+import ./own_pair { KeepButtons }
 
 const sliders: List<Control> = [:focus, :opening, :limit, :walk, :focal_length, :sensor]
 
@@ -21,6 +22,7 @@ pub view Controls() {
     <button class="ghost small" on.click={camera.load(first_shot)}>
       <Icon name={icons.rotate_ccw}/>"Reset the camera"
     </button>
+    <KeepButtons/>
   </div>
 }
 

@@ -15,7 +15,11 @@ pub action borrow(shot: Shot, home: Text, way_back: Text) {
   camera.load(shot)
   Window.focus("picture")
   Window.scroll_to("top")
-  if await toasts.show_with_button("Your camera is set for that picture.", way_back, duration: 30s) {
+  if await toasts.show_with_button(
+    "Your camera is set for that picture.",
+    way_back,
+    duration: 30s,
+  ) {
     go_to(home)
   }
 }

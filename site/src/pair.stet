@@ -1,6 +1,7 @@
 // Two pictures side by side, with every setting of both.
 import extra/data_table
 import ./comparison { Setting }
+import ./figures { Figure, Verdict }
 import ./measure { Prediction }
 import ./photo { Photo }
 import ./sayings { Trial }
@@ -24,6 +25,31 @@ pub view TrialPair(trial: Trial, number: Int, on.borrow: Shot) {
       </b>
       " {trial.lesson}"
     </p>
+  </Pair>
+}
+
+const figure_columns = [
+  data_table.column("figure", "Figure", sortable: false),
+  data_table.column("a", "A", sortable: false, numeric: true),
+  data_table.column("b", "B", sortable: false, numeric: true),
+  data_table.column("verdict", "Verdict", sortable: false),
+]
+
+// Two pictures that a reader chose, with five figures in place of a lesson.
+pub view ReaderPair(a: Shot, b: Shot, number: Int, on.borrow: Shot) {
+  live findings = Figure.all.map(figure => figure.finding(a, b))
+  live table = data_table.table(@findings, finding => finding.figure, figure_columns)
+
+  <Pair a={a} b={b} number={number} on.borrow={on.borrow(value)}>
+    <div class="figures">
+      <data_table.Table table={@table} label="Five figures" cards={false}>
+        view cell(finding, field) {
+          <span class.more={field == "verdict" and finding.verdict != Verdict.same.label}>
+            {@table.cell_text(finding, field)}
+          </span>
+        }
+      </data_table.Table>
+    </div>
   </Pair>
 }
 
@@ -85,13 +111,26 @@ const columns = [
 
 view Ledger(a: Shot, b: Shot, held: [Setting]) {
   live changes = comparison.changes(a, b)
+  live constants = comparison.constants(a, b)
   live table = data_table.table(@changes, change => change.setting, columns)
 
   <div class="ledger">
-    <data_table.Table table={@table} label="Settings that differ" cards={false}/>
-    <h4>"Held constant"</h4>
+    if @changes.is_empty() {
+      <p class="no-changes">"Nothing differs."</p>
+    } else {
+      <data_table.Table table={@table} label="Settings that differ" cards={false}>
+        // A phrase may wrap, but a number stays with its unit.
+        view cell(change, field) {
+          text = @table.cell_text(change, field)
+          <span class.phrase={not text.bytes.any(c => c.is_digit())}>{text}</span>
+        }
+      </data_table.Table>
+    }
+    <h4>
+      if @constants.is_empty() { "Nothing is held constant." } else { "Held constant" }
+    </h4>
     <ul class="constants">
-      for setting in comparison.constants(a, b) {
+      for setting in @constants {
         <li class.promised={held.has(setting)}>"{setting.label}: {setting.reading(a)}"</li>
       }
     </ul>

@@ -46,3 +46,28 @@ pub fn blur_circle(focal_length: F64, f_number: F64, focus: F64, distance: F64) 
   image = 1.0 / (1.0 / focal_length - 1.0 / distance)
   (1e6 * focal_length / f_number * (sensor - image).abs() / image - 1e-9).ceil()
 }
+
+// Sets the focal length and the f-number by their sliders. It steps to each, since a slider's
+// notches depend on the other settings.
+pub fn set_lens(tab: BrowserTab, focal_length: Int, f_number: F64) {
+  for (slider, wanted) in [("Focal length", F64(focal_length)), ("Opening", f_number)] {
+    for _ in 0..25 {
+      now = figure(tab.attribute(slider, "aria-valuetext") else panic("{slider} has no reading"))
+      if now == wanted { break }
+      stride = if slider == "Opening" { (wanted - now) / (wanted - now).abs() } else { wanted - now }
+      tab.type(slider, (figure(tab.value(slider)) + stride).to_fixed(0))
+    }
+  }
+
+  expect settings(tab).contains("f/{f_number} |") and settings(tab).contains("{focal_length} mm")
+}
+
+// The rows of a pair's table of what differs. `section` is a selector.
+pub fn changes(tab: BrowserTab, section: Str) -> List<Text> {
+  tab.texts(css("{section} .ledger tbody tr"))
+}
+
+// A's figure, B's and the verdict, for each of a pair's five figures.
+pub fn findings(tab: BrowserTab, section: Str) -> List<Text> {
+  tab.texts(css("{section} .figures td:not(:first-child)")).chunks(3).map(row => row.join(", "))
+}

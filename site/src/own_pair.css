@@ -1,0 +1,20 @@
+.keeping { display: flex; flex-wrap: wrap; align-items: center; gap: 0.3rem 0.5rem; grid-column: 1 / -1 }
+.keeping > button { border: 1px solid #f0d9a866; background: var(--panel); color: var(--handle) }
+.keeping > button:hover { border-color: var(--handle) }
+.keeping p { min-height: 1lh; margin: 0 0 0 0.3rem; font-size: 0.85rem }
+.keeping span { color: var(--sharp); animation: arrive 0.5s }
+.keeping .link { font-size: inherit }
+
+@keyframes arrive { from { opacity: 0 } }
+
+section { max-width: 84rem; margin: 2rem auto 0; padding: clamp(0.75rem, 2vw, 1.3rem); background: var(--panel); border-radius: 12px; outline: none; scroll-margin-top: 1rem }
+header { display: flex; flex-wrap: wrap; align-items: center; justify-content: space-between; gap: 0.7rem 2rem; margin-bottom: 0.9rem }
+h2 { margin: 0; font-size: clamp(1.5rem, 2.5vw, 2rem) }
+.missing { margin: 0; padding: 1.5rem 1rem; border: 1px dashed var(--line); border-radius: var(--radius); color: #d9dae6; font: 1.08rem/1.45 var(--font-heading); text-align: center }
+.missing b { display: block; color: var(--handle) }
+
+/* The notice has a line of its own, so that nothing moves when it comes. */
+@media (width < 40rem) {
+  .keeping > button { flex: 1 }
+  .keeping p { width: 100%; margin: 0 }
+}

@@ -1,0 +1,216 @@
+import test_tabs { BrowserTab, css, open_blank_tab, open_tab, wait }
+import ./reading { changes, findings, set_lens, settings }
+
+with test_tabs
+
+const own = "#own-pair"
+
+// Her 85 mm at f/1.8 and his 135 mm at f/2.8, from the same spot.
+pub fn keep_from_one_spot(tab: BrowserTab) {
+  set_lens(tab, 85, 1.8)
+  tab.click("Keep as A")
+  set_lens(tab, 135, 2.8)
+  tab.click("Keep as B")
+}
+
+pub fn expect_one_spot(tab: BrowserTab, section: Str) {
+  expect changes(tab, section) == [
+    "Focal length 85 mm 135 mm",
+    "F-number f/1.8 f/2.8",
+    "Opening's width 47.222 mm 48.214 mm",
+    "View's width at Mabel 1.234 m 0.764 m",
+  ]
+  expect tab.texts(css("{section} .constants li")) == [
+    "Distance to Mabel: 3 m", "Focus: 3 m", "Hollyhock to Mabel: 0.7 m", "Mabel to tree: 6 m",
+    "Sensor: Full frame", "Blur limit: 30 µm",
+  ]
+  expect findings(tab, section) == [
+    "918 µm, 1,515 µm, More in B",
+    "2.6%, 4.2%, More in B",
+    "9.4 cm, 9.6 cm, About the same",
+    "12.9 cm, 7.9 cm, More in A",
+    "59%, 59%, About the same",
+  ]
+}
+
+// The same two lenses, with a walk between them that keeps Mabel's size.
+pub fn keep_with_one_framing(tab: BrowserTab) {
+  set_lens(tab, 85, 1.8)
+  tab.click("Keep as A")
+  tab.click("Keep Mabel the same size as I walk")
+  set_lens(tab, 135, 2.8)
+  tab.click("Keep as B")
+}
+
+pub fn expect_one_framing(tab: BrowserTab, section: Str) {
+  expect changes(tab, section) == [
+    "Focal length 85 mm 135 mm",
+    "F-number f/1.8 f/2.8",
+    "Distance to Mabel 3 m 4.764 m",
+    "Focus 3 m 4.764 m",
+    "Opening's width 47.222 mm 48.214 mm",
+    "View's width at Mabel 1.234 m a shade narrower",
+  ]
+  expect tab.count(css("{section} .constants li")) == 4
+  expect findings(tab, section) == [
+    "918 µm, 784 µm, More in A",
+    "2.6%, 2.2%, More in A",
+    "9.4 cm, 6.1 cm, More in A",
+    "12.9 cm, 20.2 cm, More in B",
+    "59%, 79%, More in B",
+  ]
+}
+
+fn missing(tab: BrowserTab) -> List<Text> { tab.texts(css(".missing b")) }
+
+test "two lenses are compared from one spot" {
+  tab = open_tab("/")
+  keep_from_one_spot(tab)
+  expect_one_spot(tab, own)
+  expect tab.texts(css("{own} .figures td:first-child")) == [
+    "The tree's blur circle",
+    "That circle against the picture's width",
+    "How much tree a circle covers",
+    "Depth of field",
+    "The tree's height against Mabel's",
+  ]
+  expect tab.texts(css("{own} .sharp-things")) == [
+    "The green zone is 2.937 m to 3.066 m, so only Mabel is sharp.",
+    "The green zone is 2.961 m to 3.04 m, so only Mabel is sharp.",
+  ]
+
+  // Each picture is painted with its own lens.
+  for (place, view_width) in [(1, 36.0 * 2915.0 / 85.0), (2, 764.0)] {
+    layer = "{own} figure:nth-child({place}) .layer-subject .paint"
+    expect reading.numbers(tab, layer, "transform")[0].is_near(600.0 / view_width, 1e-6)
+  }
+}
+
+test "two lenses are compared with Mabel kept the same size" {
+  tab = open_tab("/")
+  keep_with_one_framing(tab)
+  expect_one_framing(tab, own)
+}
+
+test "nothing differs between a picture and itself, until one letter is replaced" {
+  tab = open_tab("/")
+  tab.click("Keep as A")
+  tab.click("Keep as B")
+  expect tab.is_visible("Nothing differs.") and tab.count(css("{own} .constants li")) == 10
+  expect findings(tab, own).count(line => line.ends_with(", About the same")) == 5
+  tab.type("Sensor", "0")
+  tab.click("Keep as B")
+  expect not tab.is_visible("Nothing differs.")
+  expect findings(tab, own)[..2] == ["1,150 µm, 1,150 µm, About the same", "3.2%, 6.4%, More in B"]
+}
+
+test "the section says which letters are missing" {
+  (letter, other) = each(("A", "B"), ("B", "A"))
+  tab = open_tab("/")
+  expect missing(tab) == ["A and B are missing."]
+  tab.click("Keep as {letter}")
+  expect missing(tab) == ["{other} is missing."] and tab.count(css(".pair")) == 0
+  tab.click("Keep as {other}")
+  expect missing(tab).is_empty() and tab.count(css(".pair")) == 1
+}
+
+test "a picture that's kept during a move is the one that the move ends on" {
+  tab = open_tab("/")
+  tab.click("Narrow to f/22")
+  wait(450ms)
+  tab.click("Keep as A")
+  expect not settings(tab).contains("f/22")
+  wait(1s)
+  expect settings(tab).contains("f/22") and missing(tab) == ["B is missing."]
+  tab.click("Reset the camera")
+  tab.reload()
+  tab.click("Keep as B")
+  expect changes(tab, own)[0] == "F-number f/22 f/2"
+}
+
+test "a move that she has stopped is kept where it stopped" {
+  tab = open_tab("/")
+  tab.click("Narrow to f/22")
+  wait(450ms)
+  tab.type("Blur limit", "0")
+  stopped = tab.texts(css(".slider b"))[1]
+  tab.click("Keep as A")
+  tab.click("Reset the camera")
+  tab.click("Keep as B")
+  expect stopped != "f/22" and changes(tab, own)[0] == "F-number {stopped} f/2"
+}
+
+test "she's told what was kept, and the keyboard takes her to it, to the camera and back" {
+  tab = open_tab("/")
+  tab.resize(each(390, 1280), 720)
+  set_lens(tab, 85, 1.8)
+  tab.press_in("Keep as A", "enter")
+  expect tab.texts(css(".keeping [role=status]")) == ["Kept as A. See your pair"]
+  tab.click("Reset the camera")
+  tab.press_in("Keep as B", "enter")
+  expect tab.texts(css(".keeping [role=status]")) == ["Kept as B. See your pair"]
+  tab.press("tab")
+  tab.press("enter")
+  expect tab.is_focused(css(own)) and 0.0 <= tab.bounding_box(css(own)).y < 100.0
+  tab.press_in("Try A on your camera", "enter")
+  expect settings(tab) == "3 m | f/1.8 | 30 µm | 3 m | 85 mm | Full frame"
+  tab.click("Back to your pair")
+  expect tab.is_focused(css(own)) and 0.0 <= tab.bounding_box(css(own)).y < 100.0
+}
+
+test "the buttons fit under the sliders on a laptop's screen" {
+  (width, height) = each((1024, 768), (1280, 720), (1366, 768), (1920, 1080))
+  tab = open_tab("/")
+  tab.resize(width, height)
+  button = tab.bounding_box("Keep as B")
+  expect button.y + button.height <= F64(height)
+}
+
+test "her pair outlasts her answers" {
+  tab = open_tab("/")
+  keep_from_one_spot(tab)
+  tab.click(css("#saying-thirds button", text: "True"))
+  tab.click("Clear my answers")
+  tab.reload()
+  expect_one_spot(tab, own)
+}
+
+test "a tab that hasn't heard of another's A doesn't lose it" {
+  (one, other) = (open_tab("/", browser: "one"), open_tab("/", browser: "other"))
+  set_lens(one, 85, 1.8)
+  one.click("Keep as A")
+  set_lens(other, 135, 2.8)
+  other.store(:local, "pair", one.stored(:local, "pair"), is_heard: false)
+  other.click("Keep as B")
+  expect_one_spot(other, own)
+}
+
+test "a saved picture that the camera couldn't take isn't shown" {
+  tab = open_tab("/")
+  keep_from_one_spot(tab)
+  saved = tab.stored(:local, "pair") else panic("nothing was saved")
+  tab.store(:local, "pair", saved.replace("135", "201"))
+  tab.reload()
+  expect missing(tab) == ["A and B are missing."]
+}
+
+test "a pair can still be compared when nothing can be saved" {
+  tab = open_tab("/")
+  tab.set_storage_full(true)
+  keep_from_one_spot(tab)
+  expect_one_spot(tab, own)
+}
+
+test "no figure is cut off, even when they're at their widest" {
+  tab = open_tab("/")
+  tab.resize(each(320, 390, 660, 1000), 800)
+  keep_with_one_framing(tab)
+  expect not tab.overflows_horizontally(css("html, {own} div:has(> table), {own} td"))
+  tab.click("Reset the camera")
+  set_lens(tab, 200, 1.4)
+  tab.type("Focus", "0")
+  tab.click("Keep as A")
+  tab.click("Keep as B")
+  expect findings(tab, own)[0] == "136,508 µm, 136,508 µm, About the same"
+  expect not tab.overflows_horizontally(css("html, {own} div:has(> table), {own} td"))
+}
