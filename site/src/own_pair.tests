@@ -214,3 +214,18 @@ test "no figure is cut off, even when they're at their widest" {
   expect findings(tab, own)[0] == "136,508 µm, 136,508 µm, About the same"
   expect not tab.overflows_horizontally(css("html, {own} div:has(> table), {own} td"))
 }
+
+test "both strips make room for a tree at the far end of the garden" {
+  tab = open_tab("/")
+  tab.click("Keep as A")
+  tab.type("Distance to Mabel", "59")
+  for _ in 0..10 { tab.press_in("Light from the tree", "left") }
+  tab.click("Keep as B")
+  expect reading.distances(tab)[..2] == [14.0, 7.0]
+
+  // A meter is now 27 units, leftward from the camera at 384.
+  for (place, thing, meters) in [(1, "tree", 9.0), (2, "tree", 14.0), (2, "subject", 7.0)] {
+    dot = "{own} figure:nth-child({place}) .strip .thing-{thing}"
+    expect reading.number(tab, dot, "cx").is_near(384.0 - 27.0 * meters, 1e-6)
+  }
+}

@@ -90,7 +90,7 @@ view Print(letter: Str, measured: Prediction?, shot: Shot, other: Shot, number: 
   <figure>
     <Photo shot={shot} number={number} framed={other}/>
     <span class="letter">{letter}</span>
-    <ZoneStrip shot={shot}/>
+    <ZoneStrip shot={shot} other={other}/>
     <figcaption>
       if measured is some(prediction) {
         <p class="measured">"{prediction.label} "<b>{prediction.reading(shot)}</b></p>

@@ -1,14 +1,20 @@
-// A small map of a shot's sharp zone. Every strip has the same scale, so that two can be compared.
+// A small map of a shot's sharp zone. A pair's strips have the same scale, so that they can be
+// compared.
 import ./scene { Thing }
 import ./shot { Shot }
 
 const camera_x = 384.0
-const scale = 0.03
+const usual_scale = 0.03
+const margin = 6.0
 
-fn x_of(distance: Int) -> F64 { max(0.0, camera_x - scale * F64(distance)) }
+fn reach(shot: Shot) -> Int { max(shot.viewpoint.tree, shot.lens.focus) }
 
-pub view ZoneStrip(shot: Shot) {
+// The scale shrinks only if a tree or a focus, here or in `other`, would be off the end.
+pub view ZoneStrip(shot: Shot, other: Shot) {
   live zone = shot.sharp_zone()
+  live scale = min(usual_scale, (camera_x - margin) / F64(max(reach(shot), reach(other))))
+
+  fn x_of(distance: Int) -> F64 { max(0.0, camera_x - @scale * F64(distance)) }
 
   // The caption below says the same in words.
   <svg class="strip" viewBox="0 0 400 26" aria-hidden="true">
