@@ -1,6 +1,7 @@
 // Takes the reader from one part of the page to another.
 import widgets/toasts
 import ./camera
+import ./kept
 import ./shot { Shot }
 
 pub fn go_to(id: Str) {
@@ -22,4 +23,12 @@ pub action borrow(shot: Shot, home: Text, way_back: Text) {
   ) {
     go_to(home)
   }
+}
+
+// Replaces the reader's pair, and offers a jump to it.
+pub action adopt(a: Shot, b: Shot) {
+  restart if running
+
+  kept.replace_with(a, b)
+  if await toasts.show_with_button("That's your pair now.", "Go to your pair") { go_to("own-pair") }
 }

@@ -20,3 +20,7 @@ pub fn picture(letter: Letter) -> Shot? {
 pub fn keep(letter: Letter, shot: Shot) {
   @saved.change(kept => if letter == :a { kept.a = shot } else { kept.b = shot })
 }
+
+pub fn swap() { @saved.change(kept => kept = Kept { a: kept.b, b: kept.a }) }
+pub fn clear() { @saved.set(Kept {}) }
+pub fn replace_with(a: Shot, b: Shot) { @saved.set(Kept { a, b }) }

@@ -8,8 +8,8 @@
 @keyframes arrive { from { opacity: 0 } }
 
 section { max-width: 84rem; margin: 2rem auto 0; padding: clamp(0.75rem, 2vw, 1.3rem); background: var(--panel); border-radius: 12px; outline: none; scroll-margin-top: 1rem }
-header { display: flex; flex-wrap: wrap; align-items: center; justify-content: space-between; gap: 0.7rem 2rem; margin-bottom: 0.9rem }
-h2 { margin: 0; font-size: clamp(1.5rem, 2.5vw, 2rem) }
+header { display: flex; flex-wrap: wrap; align-items: center; gap: 0.5rem; margin-bottom: 0.9rem }
+h2 { flex: 1 1 16rem; margin: 0; font-size: clamp(1.5rem, 2.5vw, 2rem) }
 .missing { margin: 0; padding: 1.5rem 1rem; border: 1px dashed var(--line); border-radius: var(--radius); color: #d9dae6; font: 1.08rem/1.45 var(--font-heading); text-align: center }
 .missing b { display: block; color: var(--handle) }
 

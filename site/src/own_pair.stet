@@ -1,4 +1,5 @@
 // The buttons that keep the camera's picture, and the section that shows what's been kept.
+import icons { Icon }
 import ./camera
 import ./jumps
 import ./kept { Letter }
@@ -34,8 +35,17 @@ pub view KeepButtons() {
 
 pub view OwnPair() {
   <section id="own-pair" tabindex="-1" aria-labelledby="own-pair-title">
-    <header><h2 id="own-pair-title">"Your own pair"</h2></header>
-    match (kept.picture(:a), kept.picture(:b)) {
+    (in_a, in_b) = (kept.picture(:a), kept.picture(:b))
+    <header>
+      <h2 id="own-pair-title">"Your own pair"</h2>
+      if in_a is not none and in_b is not none {
+        <button on.click={kept.swap()}><Icon name={icons.arrow_left_right}/>"Swap A and B"</button>
+      }
+      if in_a is not none or in_b is not none {
+        <button on.click={kept.clear()}><Icon name={icons.trash_2}/>"Clear my pair"</button>
+      }
+    </header>
+    match (in_a, in_b) {
       (some(a), some(b)) => <ReaderPair
         a={a}
         b={b}

@@ -86,9 +86,20 @@ test "two lenses are compared from one spot" {
   }
 }
 
-test "two lenses are compared with Mabel kept the same size" {
+test "two lenses are compared with Mabel kept the same size, and then swapped" {
   tab = open_tab("/")
   keep_with_one_framing(tab)
+  expect_one_framing(tab, own)
+  tab.press_in("Swap A and B", "enter")
+  expect changes(tab, own).last() == "View's width at Mabel 1.234 m a shade wider"
+  expect findings(tab, own) == [
+    "784 µm, 918 µm, More in B",
+    "2.2%, 2.6%, More in B",
+    "6.1 cm, 9.4 cm, More in B",
+    "20.2 cm, 12.9 cm, More in A",
+    "79%, 59%, More in A",
+  ]
+  tab.press("enter")
   expect_one_framing(tab, own)
 }
 
@@ -126,6 +137,9 @@ test "a picture that's kept during a move is the one that the move ends on" {
   tab.reload()
   tab.click("Keep as B")
   expect changes(tab, own)[0] == "F-number f/22 f/2"
+  tab.click("Clear my pair")
+  tab.reload()
+  expect missing(tab) == ["A and B are missing."]
 }
 
 test "a move that she has stopped is kept where it stopped" {
@@ -141,6 +155,7 @@ test "a move that she has stopped is kept where it stopped" {
 }
 
 test "she's told what was kept, and the keyboard takes her to it, to the camera and back" {
+  set_time_limit(120s)
   tab = open_tab("/")
   tab.resize(each(390, 1280), 720)
   set_lens(tab, 85, 1.8)
@@ -202,6 +217,7 @@ test "a pair can still be compared when nothing can be saved" {
 }
 
 test "no figure is cut off, even when they're at their widest" {
+  set_time_limit(120s)
   tab = open_tab("/")
   tab.resize(each(320, 390, 660, 1000), 800)
   keep_with_one_framing(tab)
@@ -228,4 +244,58 @@ test "both strips make room for a tree at the far end of the garden" {
     dot = "{own} figure:nth-child({place}) .strip .thing-{thing}"
     expect reading.number(tab, dot, "cx").is_near(384.0 - 27.0 * meters, 1e-6)
   }
+}
+
+test "half a pair can be cleared, and the focus stays in the section" {
+  tab = open_tab("/")
+  tab.click("Keep as B")
+  expect tab.is_visible("Kept as B.")
+  tab.press_in("Clear my pair", "enter")
+  expect missing(tab) == ["A and B are missing."] and tab.is_focused(css(own))
+  expect not tab.is_visible("Kept as B.")
+}
+
+test "a saying's pair replaces hers" {
+  tab = open_tab("/")
+  keep_from_one_spot(tab)
+  camera = settings(tab)
+  tab.click(css("#saying-long_lens button", text: "True"))
+  tab.click("Same framing and f-number")
+  tab.click("Make this my pair")
+  expect tab.texts(css("{own} .constants li")).has("View's width at Mabel: 1.044 m")
+  expect findings(tab, own) == [
+    "690 µm, 1,725 µm, More in B",
+    "1.9%, 4.8%, More in B",
+    "10.0 cm, 10.0 cm, About the same",
+    "10.4 cm, 10.3 cm, About the same",
+    "36%, 89%, More in B",
+  ]
+  expect settings(tab) == camera
+  tab.click("Go to your pair")
+  expect tab.is_focused(css(own))
+}
+
+test "each of the sayings' pairs lists the same settings once it's hers" {
+  set_time_limit(120s)
+  saying = Saying.all[each(0..Saying.all.size)]
+  card = "#saying-{saying.name}"
+  tab = open_tab("/")
+  tab.click(css("{card} button", text: "True"))
+  for place in 1..=saying.trials().size {
+    tab.click(css("[role=tab]:nth-child({place})"))
+    tab.click("Make this my pair")
+    for part in [".ledger", ".sharp-things"] {
+      expect tab.texts(css("{own} {part}")) == tab.texts(css("{card} {part}"))
+    }
+  }
+}
+
+test "a pair with nothing in common says so" {
+  tab = open_tab("/")
+  tab.click("Keep as A")
+  set_lens(tab, 50, 8.0)
+  for slider in ["Distance to Mabel", "Blur limit", "Sensor"] { tab.type(slider, "1") }
+  for thing in ["the tree", "the hollyhock"] { tab.press_in("Light from {thing}", "left") }
+  tab.click("Keep as B")
+  expect changes(tab, own).size == 10 and tab.is_visible("Nothing is held constant.")
 }

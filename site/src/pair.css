@@ -5,8 +5,9 @@ p { margin: 0 }
 figcaption { font-size: 0.8rem; line-height: 1.5 }
 .measured { display: flex; flex-wrap: wrap; align-items: baseline; gap: 0 0.6rem; color: var(--foreground); font-size: 0.9rem }
 .measured b { font-size: 1.35rem }
-button { font-size: inherit }
-.lesson { grid-column: 1 / 3; font: 1.08rem/1.45 var(--font-heading) }
+figcaption button { font-size: inherit }
+.outcome { display: grid; grid-column: 1 / 3; justify-items: start; gap: 0.7rem }
+.lesson { font: 1.08rem/1.45 var(--font-heading) }
 .ledger, .figures { grid-column: 1 / 3; font-size: 0.85rem }
 :is(.ledger, .figures) :global(:is(td, th)) { height: auto; background: var(--night); padding: 0.35rem 0.5rem; font-size: 0.85rem }
 .phrase, .figures :global(td:first-child) { white-space: normal }

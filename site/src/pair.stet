@@ -10,7 +10,7 @@ import ./words
 import ./zone_strip { ZoneStrip }
 
 // One trial of a saying, with what was measured and what that teaches.
-pub view TrialPair(trial: Trial, number: Int, on.borrow: Shot) {
+pub view TrialPair(trial: Trial, number: Int, on.borrow: Shot, on.adopt) {
   <Pair
     a={trial.a}
     b={trial.b}
@@ -19,12 +19,15 @@ pub view TrialPair(trial: Trial, number: Int, on.borrow: Shot) {
     held={trial.held}
     on.borrow={on.borrow(value)}
   >
-    <p class="lesson">
-      <b class={if trial.holds() { "holds" } else { "fails" }}>
-        if trial.holds() { "Here it holds." } else { "Here it fails." }
-      </b>
-      " {trial.lesson}"
-    </p>
+    <div class="outcome">
+      <p class="lesson">
+        <b class={if trial.holds() { "holds" } else { "fails" }}>
+          if trial.holds() { "Here it holds." } else { "Here it fails." }
+        </b>
+        " {trial.lesson}"
+      </p>
+      <button class="small" on.click={on.adopt()}>"Make this my pair"</button>
+    </div>
   </Pair>
 }
 

@@ -97,10 +97,12 @@ view Trials(saying: Saying) {
     }
   </tabs.Tabs>
   <tabs.Panel id="trials-{saying.name}">
+    shown = saying.trials()[@chosen]
     <TrialPair
-      trial={saying.trials()[@chosen]}
+      trial={shown}
       number={Int(saying) + 1}
       on.borrow={jumps.borrow(value, "saying-{saying.name}", "Back to the saying")}
+      on.adopt={jumps.adopt(shown.a, shown.b)}
     />
   </tabs.Panel>
 }
