@@ -1,5 +1,5 @@
 #!/usr/bin/env python3
-"""Looks at the pixels that Chromium paints for the built site, which a page test can't read."""
+"""Looks at what a page test can't in the built site: Chromium's pixels, and a clipboard that refuses."""
 import contextlib
 import functools
 import http.server
@@ -57,6 +57,12 @@ class Tab:
                 slider.dispatchEvent(new Event('input', {{ bubbles: true }}))
                 await new Promise(requestAnimationFrame)
             """)
+
+    def press(self, label):
+        self.run(f"""
+            [...document.querySelectorAll('button')].find(button => button.textContent == '{label}').click()
+            await new Promise(requestAnimationFrame)
+        """)
 
     def middles(self, selector):
         """The color on the screen in the middle of each element."""
@@ -125,7 +131,7 @@ def range_of_the_camera(tab):
 
 def all_sayings_at_once(tab):
     tab.run("for (const button of document.querySelectorAll('.choices :first-child')) button.click()")
-    tab.resize(1440, 8000)
+    tab.resize(1440, 9000)
     colors = tab.middles(".pair .photo")
     assert len(colors) == 12
     for number, color in enumerate(colors, 1):
@@ -133,8 +139,26 @@ def all_sayings_at_once(tab):
             yield f"In picture {number} of the sayings, Mabel's face is {color}."
 
 
+def link_that_cannot_be_copied(tab):
+    tab.run("""
+        navigator.clipboard.writeText = () => Promise.reject(new DOMException('', 'NotAllowedError'))
+        document.execCommand = () => false
+    """)
+    for button in ["Keep as A", "Keep as B", "Copy link"]:
+        tab.press(button)
+    notice = tab.run("return document.querySelector('.address p').textContent")
+    if notice != "This browser wouldn't copy the link, so copy it from here:":
+        yield f"When copying is refused, the page says {notice!r}."
+
+    tab.run("location.href = document.querySelector('.address textarea').value")
+    tab.resize(1440, 9000)
+    colors = tab.middles("#shared-pair .photo, #own-pair .photo")
+    if len(colors) != 4 or not all(map(is_her_face, colors)):
+        yield f"In the shared pair and her own, Mabel's faces are {colors}."
+
+
 faults = []
-for check in [close_up, range_of_the_camera, all_sayings_at_once]:
+for check in [close_up, range_of_the_camera, all_sayings_at_once, link_that_cannot_be_copied]:
     with open_tab() as tab:
         faults += check(tab)
 sys.exit("\n".join(faults) or None)

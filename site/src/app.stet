@@ -4,7 +4,7 @@ import ./camera
 import ./controls { Controls }
 import ./essay { Essay }
 import ./garden { Garden }
-import ./own_pair { OwnPair }
+import ./own_pair { OwnPair, SharedPair }
 import ./photo { Photo }
 import ./quiz { Quiz }
 import ./ray_diagram { RayDiagram }
@@ -26,6 +26,7 @@ view Page() {
       <Workbench/>
       <Essay/>
     </div>
+    <SharedPair/>
     <OwnPair/>
     <Quiz/>
     <footer>

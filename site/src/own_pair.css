@@ -12,6 +12,13 @@ header { display: flex; flex-wrap: wrap; align-items: center; gap: 0.5rem; margi
 h2 { flex: 1 1 16rem; margin: 0; font-size: clamp(1.5rem, 2.5vw, 2rem) }
 .missing { margin: 0; padding: 1.5rem 1rem; border: 1px dashed var(--line); border-radius: var(--radius); color: #d9dae6; font: 1.08rem/1.45 var(--font-heading); text-align: center }
 .missing b { display: block; color: var(--handle) }
+.address.open { margin-bottom: 0.9rem }
+.address p { margin: 0; color: var(--muted-foreground); font-size: 0.85rem }
+.address textarea { width: 100%; min-height: 0; margin-top: 0.3rem; font-family: ui-monospace, monospace; word-break: break-all; resize: none }
+
+#shared-pair { border: 1px solid #f0d9a866 }
+.refused { display: flex; flex-wrap: wrap; align-items: center; justify-content: space-between; gap: 0.7rem 2rem }
+.refused p { margin: 0; font: 1.15rem/1.45 var(--font-heading) }
 
 /* The notice has a line of its own, so that nothing moves when it comes. */
 @media (width < 40rem) {
