@@ -122,7 +122,13 @@ pub view SharedPair() {
     <section id="shared-pair" tabindex="-1" aria-labelledby="shared-pair-title">
       <header>
         <h2 id="shared-pair-title">"A shared pair"</h2>
-        <button class="primary" on.click={kept.replace_with(a, b); close_shared()}>
+        <button
+          class="primary"
+          on.click={
+            kept.replace_with(a, b)
+            close_shared()
+          }
+        >
           "Make this my pair"
         </button>
         <button on.click={close_shared()}>"Close"</button>

@@ -11,3 +11,10 @@ svg { touch-action: none }
 .blade { stroke: #8d92b5; stroke-width: 6; pointer-events: none }
 .medallion { fill: #4a4068; stroke: var(--thing); stroke-width: 2.5 }
 .medallion.thing-tree { fill: #d9946f }
+.soft { filter: blur(1.3px) }
+.sensor-name rect { fill: var(--panel) }
+.tag, .sensor-name { pointer-events: none }
+.tag rect { fill: #3a3d56; stroke: var(--thing) }
+.tag text { fill: white; font-weight: 600 }
+.tag.sharp rect { fill: var(--sharp) }
+.tag.sharp text { fill: #0d2016 }

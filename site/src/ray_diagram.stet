@@ -30,11 +30,17 @@ pub view RayDiagram() {
     <path class="focus-line" d="M{focus_x} 18V274"/>
     <text x={focus_x} y="290">"focus"</text>
     <path class="sensor" d="M{sensor_x} 18V274"/>
-    <text x={sensor_x} y="290">"sensor"</text>
     for thing in Thing.all { <Cone thing={thing}/> }
+
+    // A huge patch of light runs off the end of the sensor, and has to pass behind its name.
+    <g class="sensor-name" transform="translate({sensor_x} 290)">
+      <rect x="-25" y="-13" width="50" height="18" rx="9"/>
+      <text>"sensor"</text>
+    </g>
     <Glass/>
     <Iris/>
     for thing in Thing.all.reversed() { <Source thing={thing}/> }
+    for thing in Thing.all.reversed() { <Tag thing={thing}/> }
   </svg>
 }
 
@@ -95,11 +101,27 @@ view Source(thing: Thing) {
   <Handle control={bench.mover(thing)} label="Light from {thing.phrase}" x={@point.x} y={@point.y}>
     (x, y, across) = detail(thing)
     <circle class="medallion thing-{thing.name}" r="19"/>
-    <g clip-path="url(#medallion)">
+    <g clip-path="url(#medallion)" class.soft={not camera.current.is_sharp(thing)}>
       <use
         href="#art-{thing.name}"
         transform="scale({36.0 / across} {-36.0 / across}) translate({-x} {-y})"
       />
     </g>
   </Handle>
+}
+
+// Says whether a thing is sharp. The readouts tell a screen reader the same.
+view Tag(thing: Thing) {
+  live shot = camera.current
+  live point = rays.beam(@shot, thing).source
+
+  <g
+    class="tag thing-{thing.name}"
+    class.sharp={@shot.is_sharp(thing)}
+    transform="translate({@point.x} {@point.y + 20.0})"
+    aria-hidden="true"
+  >
+    <rect x="-25" y="-8" width="50" height="16" rx="8"/>
+    <text y="4">{@shot.label(thing)}</text>
+  </g>
 }

@@ -74,3 +74,39 @@ test "the focus line passes through whatever is in focus" {
   tree_x = numbers(tab, "#rays .handle-tree", "transform")[0]
   expect tab.attribute(css("#rays .focus-line"), "d") == "M{tree_x} 18V274"
 }
+
+test "each thing in the diagram says whether it's sharp" {
+  tab = open_tab("/")
+  expect tab.texts(css("#rays .tag")) == ["blurred", "sharp", "blurred"]
+  for (button, expected) in [
+    ("Poster 10 µm", "blurred sharp blurred"),
+    ("Print 30 µm", "blurred sharp sharp"),
+    ("Thumbnail 100 µm", "sharp sharp sharp"),
+  ] {
+    tab.click(button)
+    expect tab.texts(css("#rays .tag")).join(" ") == expected and labels(tab) == expected
+    for thing in Thing.all {
+      is_sharp = tab.texts(css(".tag.thing-{thing.name}")) == ["sharp"]
+      expect (tab.count(css(".tag.sharp.thing-{thing.name}")) == 1) == is_sharp
+      expect (tab.count(css("#rays .handle-{thing.name} .soft")) == 0) == is_sharp
+      expect numbers(tab, ".tag.thing-{thing.name}", "transform")[0]
+        == numbers(tab, "#rays .handle-{thing.name}", "transform")[0]
+    }
+  }
+}
+
+test "a huge patch of light passes behind the word sensor" {
+  tab = open_tab("/")
+  for (slider, notch) in [("Focal length", "176"), ("Opening", "0"), ("Focus", "0")] {
+    tab.type(slider, notch)
+  }
+
+  expect number(tab, ".thing-tree .patch", "y1") > 290.0
+
+  // What comes later is painted on top.
+  expect tab.count(css(".cone ~ .sensor-name")) == 1 and tab.count(css(".sensor-name ~ .cone")) == 0
+  word = tab.bounding_box(css(".sensor-name text", text: "sensor"))
+  backing = tab.bounding_box(css(".sensor-name rect"))
+  expect backing.x <= word.x and word.x + word.width <= backing.x + backing.width
+  expect backing.y <= word.y and word.y + word.height <= backing.y + backing.height
+}

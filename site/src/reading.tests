@@ -54,7 +54,12 @@ pub fn set_lens(tab: BrowserTab, focal_length: Int, f_number: F64) {
     for _ in 0..25 {
       now = figure(tab.attribute(slider, "aria-valuetext") else panic("{slider} has no reading"))
       if now == wanted { break }
-      stride = if slider == "Opening" { (wanted - now) / (wanted - now).abs() } else { wanted - now }
+      stride = if slider == "Opening" {
+        (wanted - now) / (wanted - now).abs()
+      } else {
+        wanted - now
+      }
+
       tab.type(slider, (figure(tab.value(slider)) + stride).to_fixed(0))
     }
   }
