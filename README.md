@@ -21,21 +21,24 @@ It's written in Stet, whose pages are experimental, and it has only been tried i
 - Only tested: that the formula agrees with a traced ray.
 
 **Each comparison lists every setting that differs between its two pictures.**
-- Proved: for any two shots, a setting has a row exactly when its values differ, and each of the others is listed as constant. There are no rows only if the shots are the same. Each row has A's own value and B's own, and the two are never written alike. Each number reads back as that value, in the unit that it names.
-- The widths of the opening and the view follow from the other settings, and are constant only if they're exactly equal. They're written rounded down, to the micron and the millimeter. If two that differ would be written alike, B reads "a shade wider" or "a shade narrower".
+- Proved: for any two shots, a setting has a row exactly when its values differ, however slightly, and each of the others is listed as constant. There are no rows only if the shots are the same. A row's two cells are never written alike. Each has its own picture's value, but for the case below, and each number reads back as that value, in the unit that it names.
+- Proved: the widths of the opening and the view, which follow from the other settings, are constant only if they're exactly equal. They're written rounded down, to the micron and the millimeter. If two that differ would be written alike, B reads "a shade wider" or "a shade narrower", whichever is true.
 - Only tested: that each setting has the right name, and that each pair keeps the settings that it highlights.
 
 **A verdict never contradicts the two figures beside it, and swapping the pictures only swaps the verdicts.**
-- It's judged on the figures as they're written. One is more if it's larger by at least a tenth of the smaller. Two zeros, or two endless depths, are about the same, and endless beats any other depth. "Under 2 mm" is about the same as anything up to 0.2 cm, and less than the rest.
-- The circle against the picture's width is the written circle over the sensor's width, to a tenth of a percent, with halves rounded up. The other four figures read as in the sayings.
+- Proved: each verdict follows from the two texts beside it. One is more if it's larger by at least a tenth of the smaller. Two zeros, or two endless depths, are about the same, and endless beats any other depth. "Under 2 mm" is about the same as anything up to 0.2 cm, and less than the rest. Swapping the pictures swaps the figures and the verdict's letter, and nothing else.
+- Proved: the blur circle and the depth are the picture's own. The circle against the picture's width is the written circle over the sensor's width, to a tenth of a percent, with halves rounded up.
+- Only tested: how much tree a circle covers, the tree's height, and that four of the figures read as in the sayings.
 
 **A link shows exactly the two pictures that it was made from, or says that it can't. Opening it changes nothing of the reader's.**
-- A link that's cut short, unreadable or beyond the camera's limits is refused. No value is guessed or adjusted.
-- "Make this my pair" and "Close" both remove the shared pair, and a reload doesn't bring it back.
+- Proved: the text that any two pictures are written as reads back as just those two, and is refused if it's cut short anywhere. No other text reads as them, so no value is guessed or adjusted, and one beyond the camera's limits is refused. That's checked on every reading, by writing the pair out again.
+- A link has no checksum. If someone types another allowed value over one, it's a link to that other picture.
+- Only tested: that the page puts that text in the address and takes it out again, and that opening a link leaves her camera, her answers and her pair alone. "Make this my pair" and "Close" both remove the shared pair, and a reload doesn't bring it back.
 
 **Her pair changes only when she keeps a picture, swaps, clears it or makes another pair hers.**
-- It outlasts a reload, "Reset the camera" and "Clear my answers".
+- It outlasts a reload, "Reset the camera" and "Clear my answers". There's no undo.
 - During one of the essay's moves, she keeps the picture that it will end on, and the move goes on.
+- All of this is only tested.
 
 **Changing focal length from a fixed position never changes which things overlap.**
 - Proved: the overlaps that are worked out are those of the outlines as the lens projects them, and the caption's words name just those. Any two shots from one position get the same words. The focal length control moves nothing, unless "Keep Mabel the same size" is on, when it walks the camera on purpose.
@@ -60,10 +63,10 @@ It's written in Stet, whose pages are experimental, and it has only been tried i
 
 ### Where the proofs stop
 
-- The functions behind these rules are proved to return, with no panic or endless loop, as long as memory and time don't run out. That isn't proved of the notches or the rest of the page, where some indexes and sums are checked at run time.
+- The functions behind these rules are proved to return, with no panic or endless loop, as long as memory and time don't run out. That isn't proved of the notches, the five figures or the rest of the page, where some indexes and sums are checked at run time.
 - The proofs take the things' outlines and the sensors' widths as given.
 - No proof covers what's drawn, or which shot a view passes to a rule. Page tests read back the labels, figures, rays, outlines and maps. For all 16 pairs they read every value in the table, and check both pictures against it. They also try dragging, keys, interrupted gestures and a phone's screen, and that Tab keeps the camera's and the essay's controls in sight.
-- Only test/pixels.py sees what Chromium paints. It looks for Mabel's face in the middle of the picture, across the camera's range and in each saying's first pair.
+- Only test/pixels.py sees what Chromium paints. It looks for Mabel's face in the middle of the picture, across the camera's range, in each saying's first pair, and in a reader's own and shared pairs. It also tries a clipboard that refuses.
 - The sayings' verdicts and the saved answers are only tested. The verdicts are computed from their shots, and compared with figures that were worked out separately. None depends on how the zone is rounded.
 
 ## What was decided
@@ -74,7 +77,10 @@ It's written in Stet, whose pages are experimental, and it has only been tried i
 - Walking keeps the focus on the same spot in the garden, but pushes it along once it's 0.4 m away. It then doesn't return to its spot when she walks back. Moving the focus or Mabel, or changing the sensor, turns off "Keep Mabel the same size".
 - The lens is ideal, with no diffraction, and the exposure never changes. The things are flat, and the horizon is unlabeled scenery.
 - Lights are painted as discs of their blur circle's width, or their own if that's larger. The rest gets a Gaussian blur of the same variance.
-- The garden is drawn to scale. The ray diagram and the three gauges aren't.
+- The garden is drawn to scale. The ray diagram and the three gauges aren't. So a blurred thing can touch the diagram's focus line, and each thing there has a tag that says whether it's sharp.
+- A pair's two zone strips share a scale, which shrinks if a tree or a focus is more than 12.6 m away.
+- How much tree a circle covers, and the tree's height, are rounded from floats, as in the sayings and the essay. So an exact half can go either way, and the verdict follows what's written.
+- A link holds its pair after the `#`, so no server sees it. The one that's shown goes as soon as her pair changes. Half a pair can be cleared, but not swapped or sent. If what's saved can't be read, both letters are missing.
 
 ## The code
 
@@ -82,14 +88,15 @@ It's all in site/src, with each file's tests and styles beside it.
 
 | | |
 |-|-|
-| The rules | optics, outline, shot, bench, notches, comparison, measure, words, numerals |
+| The rules | optics, outline, shot, bench, notches, comparison, measure, figures, link, words, numerals |
 | The content | scene, lights, artwork, sayings, essay |
-| The state | camera, with the current drag in handles and the answers in quiz |
-| The views | app, photo, ray_diagram (laid out by rays), garden, readouts, controls, pair, zone_strip |
+| The state | camera, with the current drag in handles, the answers in quiz and the reader's pair in kept |
+| The views | app, photo, ray_diagram (laid out by rays), garden, readouts, controls, pair, own_pair, zone_strip, with jumps to go between them |
 
 It uses Stet's look, data table, tabs, toasts and icons. It leaves out these parts:
 - dialog, since a saying opens in place, where it can be read beside the others.
 - extra/zoomable, since enlarging one picture of a pair would change what looks sharp.
 - extra/diff_view, which compares texts, where these comparisons are rows of settings.
 - extra/panes, since the drawings have fixed proportions and are sized to the window.
+- a toast for "Keep as A" and "Keep as B", since it would cover the controls that she needs for the next picture. The notice is beside the buttons, and next in Tab's order.
 - tooltips, since each hint is a caption that a finger can read too.
