@@ -88,10 +88,7 @@ proof fn rounding_keeps_order(p: Int, q: Int, r: Int, s: Int) {
   require p >= 0 and q > 0 and r >= 0 and s > 0
   claim if p / q > r / s { p * s > r * q }
 
-  if p / q > r / s {
-    prove p * s >= p / q * q * s
-    prove p / q * s > r
-  }
+  if p / q > r / s { prove p * s >= p / q * q * s }
 }
 
 fn Setting.differs(self, a: Shot, b: Shot) -> Bool { @is_greater(a, b) or @is_greater(b, a) }

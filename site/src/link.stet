@@ -58,7 +58,6 @@ fn digits(number: Int, width: Int) -> Text {
   require (width == 3 and 0 <= number < 1000) or (width == 5 and 0 <= number < 100_000)
   claim result.size == width and result.parse_digits(10) == number
 
-  proof number_reads_back(number, width)
   number.zero_pad(width)
 }
 

@@ -27,7 +27,6 @@ pub fn tenths(count: Amount) -> Text {
   claim read_number(result) == 100 * count and not result.bytes.has(' ')
 
   proof decimal_without_commas(count / 10)
-  proof number_reads_back(count % 10, 1)
   "{(count / 10).with_commas()}.{(count % 10).zero_pad(1)}"
 }
 
@@ -49,7 +48,6 @@ pub fn thousandths(count: Amount) -> Text {
 
   fraction = digits.zero_pad(places)
   proof decimal_without_commas(units)
-  proof number_reads_back(digits, places)
   prove fraction.size == places
   "{units.with_commas()}.{fraction}"
 }

@@ -115,8 +115,10 @@ proof fn subtract_rounded_ends(h: Int, reach: Int, focus: Int, near: Int, far: I
   spec divisor = h * h - reach * reach
   claim (far - near) * divisor <= 2 * h * focus * reach < (far - near + 2) * divisor
 
-  // Each end has moved inward by less than a millimeter.
+  // The near end has moved inward by less than a millimeter.
   prove (near - 1) * divisor < h * focus * (h - reach) <= near * divisor
+
+  // The same goes for the far end.
   prove far * divisor <= h * focus * (h + reach) < (far + 1) * divisor
 }
 
