@@ -30,7 +30,7 @@ h1 { margin: 0 0 1rem; font-size: clamp(2.4rem, 4vw, 3.3rem); line-height: 1 }
 /* On a wide one the essay scrolls past the workbench, which is sized to fit the window's height. */
 @media (width >= 62rem) {
   .spread {
-    grid-template-columns: minmax(18rem, 26rem) min(70%, max(38rem, (100vh - 21.3rem) * 1.75));
+    grid-template-columns: minmax(18rem, 26rem) min(70%, max(38rem, (100vh - 20.5rem) * 1.75));
     gap: 0 2.2rem;
   }
 
@@ -41,9 +41,9 @@ h1 { margin: 0 0 1rem; font-size: clamp(2.4rem, 4vw, 3.3rem); line-height: 1 }
     grid-area: 1 / 2 / span 2;
     grid-template-columns: repeat(2, minmax(0, 1fr));
     align-self: start;
-    gap: 0.55rem 0.6rem;
+    gap: 0.45rem 0.6rem;
     max-height: 100vh;
-    padding: 1rem 0.25rem 0.4rem;
+    padding: 0.6rem 0.25rem 0.3rem;
     overflow-y: auto;
   }
 
