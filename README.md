@@ -2,7 +2,7 @@
 
 An essay on depth of field, with a camera to play with. Light from a hollyhock, a woman named Mabel and a tree is traced through a thin lens, and the picture that it makes is painted beside the rays.
 
-- **Work the camera.** Drag the lens, its opening, the focus, the three things or the photographer. The arrow keys move those too, and there are sliders. The essay's buttons show each idea, including a walk backward that keeps Mabel the same size.
+- **Work the camera.** Drag the lens, its opening, the focus, the three things or the photographer. The arrow keys move those too, and there are sliders. The essay's buttons show each idea, including a walk backward that keeps Mabel the same size. A switch scales the blur limit with the sensor.
 - **Compare two pictures of your own.** Keep the camera's picture as A or B, and "Your own pair" sets them side by side, with five figures. It stays in your browser, and a link sends it to the club.
 - **Judge six sayings.** Each one opens into pairs of pictures, where it holds and where it fails. Any of them can be loaded into your camera. Your answers stay in your browser.
 
@@ -44,6 +44,11 @@ It's written in Stet, whose pages are experimental, and it has only been tried i
 - Proved: the overlaps that are worked out are those of the outlines as the lens projects them, and the caption's words name just those. Any two shots from one position get the same words. The focal length control moves nothing, unless "Keep Mabel the same size" is on, when it walks the camera on purpose.
 - Only tested: that the formula for two shapes meeting agrees with a search of sight lines, and that the picture is painted with the same outlines and projection.
 
+**While "Scale the limit with the sensor" is on, the limit follows the sensor's width. Trying other sensors and coming back gives the limit that she had.**
+- It's scaled from the limit and sensor that she had when she last turned the switch on, moved the limit or loaded a picture. It goes to the nearest whole micron, with halves rounded up, and stops at the slider's ends, 5 and 100 µm.
+- Turning the switch on or off changes nothing else, and doesn't stop one of the essay's moves. "Reset the camera" and a reload turn it off, and nothing else does.
+- With the switch off, the sensor leaves the limit alone.
+
 **A control changes only what it says.**
 - Proved: each control takes just the values that the lens and the garden allow, and leaves alone whatever isn't tied to it. None changes the blur limit, the f-number or the sensor but their own. The three things stay in order and in the garden, and a walk moves none of them.
 - Proved: while Mabel's size is being kept, she's in focus, at a distance in proportion to the focal length, to the millimeter. That holds her size to half a percent. A walk then stops at the first whole focal length that takes it far enough.
@@ -54,11 +59,12 @@ It's written in Stet, whose pages are experimental, and it has only been tried i
 **A walk button always ends on the first portrait's framing and garden, with the reader's blur limit.**
 - Proved: from any settings, the walk that's worked out ends on full frame, with Mabel in focus at 30 times the focal length, the hollyhock 0.7 m in front of her and the tree 6 m behind. The limit is the reader's.
 - Proved: it starts over just when the lens and the distance are out of that proportion, the sensor is smaller, the hollyhock or the tree isn't that far from Mabel, or the garden has no room left for the walk. It then starts from the first portrait, at f/2, and keeps only her limit. Any other walk keeps her f-number too.
+- While the limit is scaled with the sensor, a walk that starts over from a smaller sensor ends with her limit for full frame.
 - The garden is measured from Mabel, so moving all three things alike doesn't count as changing it.
 - Only tested: that the two buttons play that walk to its end.
 
 **Where the essay's buttons leave the camera never depends on how fast they're pressed.**
-- A button that's pressed during a move takes that move straight to its end, and then starts its own. Moving a slider or a handle, by pointer or arrow key, stops a move where it is, and so does the switch. No later button finishes it.
+- A button that's pressed during a move takes that move straight to its end, and then starts its own. Moving a slider or a handle, by pointer or arrow key, stops a move where it is, and so does "Keep Mabel the same size". No later button finishes it.
 - Only tested: hurried presses are compared with patient ones, for every button in the middle of each kind of move, and for generated runs of five.
 
 ### Where the proofs stop
@@ -73,7 +79,7 @@ It's written in Stet, whose pages are experimental, and it has only been tried i
 
 - Overlap is judged by outlines, before blur and before the frame crops them. A long lens can leave an overlap outside the picture, and it's still listed. So the caption always begins "From here, in or out of frame", and no zoom from one spot changes it.
 - A saying is true if it holds when just one control is changed. A difference of less than a tenth of the smaller figure doesn't count. The reader's first answer stands until she clears them all.
-- The blur limit is measured on the sensor, and doesn't change by itself when the sensor does.
+- The blur limit is measured on the sensor, and only changes with the sensor while its switch is on.
 - Walking keeps the focus on the same spot in the garden, but pushes it along once it's 0.4 m away. It then doesn't return to its spot when she walks back. Moving the focus or Mabel, or changing the sensor, turns off "Keep Mabel the same size".
 - The lens is ideal, with no diffraction, and the exposure never changes. The things are flat, and the horizon is unlabeled scenery.
 - Lights are painted as discs of their blur circle's width, or their own if that's larger. The rest gets a Gaussian blur of the same variance.
