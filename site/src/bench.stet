@@ -2,6 +2,7 @@
 must not panic
 
 import ./optics { BlurLimit, Distance, FNumber, FocalLength, Lens, closest, farthest }
+import ./scaling { Scaling }
 import ./scene { Thing }
 import ./shot { Sensor, Shot, Viewpoint }
 import ./words
@@ -38,6 +39,8 @@ pub type Bench {
   pub readonly camera_place: Distance,
   // The framing that's being kept while the reader walks, if any.
   pub readonly framing: Framing? = none,
+  // What the limit is scaled from while it follows the sensor, if it does.
+  pub readonly scaling: Scaling? = none,
 }
   // Nothing leaves the garden.
   claim @shot.viewpoint.tree <= @camera_place and @shot.lens.focus <= @camera_place
@@ -53,6 +56,8 @@ pub type Bench {
     width_now = (@shot.lens.focus - @shot.lens.focal_length) * kept.focal_length
     200 * (width_now - width_then).abs() < width_then
   }
+  // While the limit follows the sensor, it never depends on which sensors came before.
+  claim if @scaling is some(chosen) { @shot.limit == chosen.limit_on(@shot.sensor) }
 
 pub const first_shot = shot.portrait(100, 20, 3000)
 
@@ -62,7 +67,7 @@ const middle_of_garden = farthest / 2
 pub fn Bench.new(shot: Shot) -> Bench {
   claim never panics
   claim terminates
-  claim result.shot == shot and result.framing is none
+  claim result.shot == shot and result.framing is none and result.scaling is none
 
   needed = max(shot.viewpoint.tree, shot.lens.focus)
   Bench { shot, camera_place: (middle_of_garden + shot.viewpoint.subject).clamp(needed, farthest) }
@@ -89,7 +94,7 @@ pub fn Bench.keep_framing(edit self, is_kept: Bool) {
   spec before = old @shot
   spec focus = if is_kept { before.viewpoint.subject } else { before.lens.focus }
   claim @shot == Shot { ..before, lens: Lens { ..before.lens, focus } }
-  claim @camera_place == old @camera_place
+  claim @camera_place == old @camera_place and @scaling == old @scaling
   claim if is_kept {
     @framing == Framing { focal_length: before.lens.focal_length, distance: focus }
   } else {
@@ -102,6 +107,35 @@ pub fn Bench.keep_framing(edit self, is_kept: Bool) {
   } else {
     @framing = none
   }
+}
+
+pub fn Bench.scale_limit(edit self, is_scaled: Bool) {
+  claim never panics
+  claim terminates
+
+  // Turning it on goes on from the limit and the sensor that she has now. Nothing else changes.
+  claim @shot == old @shot and @camera_place == old @camera_place and @framing == old @framing
+  claim if is_scaled {
+    @scaling == Scaling { limit: @shot.limit, sensor: @shot.sensor }
+  } else {
+    @scaling is none
+  }
+
+  @scaling = if is_scaled { Scaling.of(@shot) } else { none }
+}
+
+// The limit that the camera would have with this sensor.
+pub fn Bench.limit_on(self, sensor: Sensor) -> BlurLimit {
+  claim never panics
+  claim terminates
+  claim if @scaling is some(chosen) {
+    result == chosen.limit_on(sensor)
+  } else {
+    result == @shot.limit
+  }
+
+  chosen = @scaling else return @shot.limit
+  chosen.limit_on(sensor)
 }
 
 // The bench once a control has this value, or none if the lens or the garden doesn't allow it.
@@ -120,8 +154,9 @@ pub fn Bench.adjusted(self, control: Control, value: Int) -> Bench? {
   }
 
   // Whatever is tied to what, the reader never loses the limit, f-number or sensor that she chose.
+  // The limit only differs on another sensor, and only if she has asked for that.
   claim if result is some(after) {
-    (control == :limit or after.shot.limit == @shot.limit)
+    (control == :limit or after.shot.limit == @limit_on(after.shot.sensor))
       and (control == :opening or after.shot.lens.f_number == @shot.lens.f_number)
       and (control == :sensor or after.shot.sensor == @shot.sensor)
   }
@@ -149,6 +184,15 @@ pub fn Bench.adjusted(self, control: Control, value: Int) -> Bench? {
     if is_spoiled { after.framing is none } else { after.framing == @framing }
   }
 
+  // No control starts or stops the scaling. It goes on from a new limit just when she has moved it.
+  claim if result is some(after) {
+    if @scaling is not none and control == :limit and value != @shot.limit {
+      after.scaling == Scaling { limit: after.shot.limit, sensor: @shot.sensor }
+    } else {
+      after.scaling == @scaling
+    }
+  }
+
   // A zoom moves neither the camera nor anything else, unless the reader asked to keep her framing.
   claim if control == :focal_length and @framing is none {
     (result is none) == (FocalLength.of(value) is none)
@@ -169,6 +213,7 @@ pub fn Bench.adjusted(self, control: Control, value: Int) -> Bench? {
 
   var shot = copy @shot
   var framing = copy @framing
+  var scaling = copy @scaling
   Viewpoint { flower, subject, tree } = @shot.viewpoint
   match control {
     :focus => shot.lens.focus = try Distance.of(value)
@@ -182,8 +227,14 @@ pub fn Bench.adjusted(self, control: Control, value: Int) -> Bench? {
       kept = @framing else return @walked(distance)
       return @reframed(kept, (distance * kept.focal_length).ceil_div(kept.distance))
     }
-    :limit => shot.limit = try BlurLimit.of(value)
-    :sensor => shot.sensor = try Sensor.all.get(value)
+    :limit => {
+      shot.limit = try BlurLimit.of(value)
+      if scaling is not none and shot != @shot { scaling = Scaling.of(shot) }
+    }
+    :sensor => {
+      shot.sensor = try Sensor.all.get(value)
+      shot.limit = @limit_on(shot.sensor)
+    }
     :flower => shot.viewpoint = try viewpoint(value, subject, tree)
     :subject => shot.viewpoint = try viewpoint(flower, value, tree)
     :tree => shot.viewpoint = try viewpoint(flower, subject, value)
@@ -193,7 +244,7 @@ pub fn Bench.adjusted(self, control: Control, value: Int) -> Bench? {
 
   // These change Mabel's size or blur her, so they let go of the framing.
   if control is :focus | :sensor | :subject and shot != @shot { framing = none }
-  Bench { shot, camera_place: @camera_place, framing }
+  Bench { shot, camera_place: @camera_place, framing, scaling }
 }
 
 // The lenses that can frame Mabel as the first portrait does. A shorter one would have to stand too
@@ -256,6 +307,27 @@ pub proof fn a_control_takes_the_value_that_it_has(bench: Bench, control: Contro
   prove bench.allows(control, bench.value(control))
 }
 
+// She may turn anything but the limit, to any values and as often as she likes. Whenever she's back
+// on her own sensor, she has the limit that she had.
+pub proof fn coming_back_to_a_sensor_gives_its_limit_back(bench: Bench, turns: [(Control, Int)]) {
+  require every turn in turns { turn.0 != :limit }
+
+  spec end = bench.after_turns(turns)
+  claim end.limit_on(bench.shot.sensor) == bench.shot.limit
+  claim if end.shot.sensor == bench.shot.sensor { end.shot.limit == bench.shot.limit }
+
+  if turns.size > 0 {
+    coming_back_to_a_sensor_gives_its_limit_back(bench, turns[..turns.size - 1])
+  }
+}
+
+// A turn that's refused changes nothing.
+spec fn Bench.after_turns(self, turns: [(Control, Int)]) -> Bench {
+  (control, value) = turns.last() else return self
+  before = @after_turns(turns[..turns.size - 1])
+  before.adjusted(control, value) else before
+}
+
 spec fn Bench.allows(self, control: Control, value: Int) -> Bool {
   Viewpoint { flower, subject, tree } = @shot.viewpoint
   match control {
@@ -306,7 +378,8 @@ spec fn Bench.is_walk(self, control: Control) -> Bool {
 // so a walk changes them all.
 spec fn Bench.may_change(self, turned: Control, other: Control) -> Bool {
   turned == other or match other {
-    :opening | :limit | :sensor => false
+    :opening | :sensor => false
+    :limit => turned == :sensor and @scaling is not none
     :focal_length => turned == :walk and @framing is not none
     :focus | :flower | :tree => @is_walk(turned)
     :walk | :subject => @is_walk(turned) or turned == :subject
@@ -321,7 +394,7 @@ fn Bench.walked(self, distance: Distance) -> Bench? {
   var shot = copy @shot
   shot.viewpoint = try viewpoint(flower + stride, distance, tree + stride)
   shot.lens.focus = try Distance.of(max(closest, shot.lens.focus + stride))
-  Bench { shot, camera_place: try Distance.of(@camera_place + stride) }
+  Bench { shot, camera_place: try Distance.of(@camera_place + stride), scaling: @scaling }
 }
 
 fn Bench.reframed(self, kept: Framing, wanted: Int) -> Bench? {
@@ -330,7 +403,7 @@ fn Bench.reframed(self, kept: Framing, wanted: Int) -> Bench? {
   var shot = copy moved.shot
   shot.lens.focal_length = focal_length
   shot.lens.focus = shot.viewpoint.subject
-  Bench { shot, camera_place: moved.camera_place, framing: kept }
+  Bench { shot, camera_place: moved.camera_place, framing: kept, scaling: @scaling }
 }
 
 fn viewpoint(flower: Int, subject: Int, tree: Int) -> Viewpoint? {

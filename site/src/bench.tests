@@ -59,3 +59,27 @@ test "a kept framing holds Mabel's size to half a percent" (before: [Drag; 4], a
     expect (bench.shot.field_width(:subject) / field - 1.0).abs() < 0.005
   }
 }
+
+fn scaled(limit: BlurLimit, sensor: Sensor) -> Bench {
+  var bench = Bench(Shot { ..first_shot, limit, sensor })
+  bench.scale_limit(true)
+  bench
+}
+
+test "every limit comes back with its sensor, after both of the others" {
+  for limit in 5..=100 {
+    for sensor in Sensor.all {
+      start = scaled(limit, sensor)
+      var bench = copy start
+      for step in 1..=3 { bench = moved(bench, :sensor, (Int(sensor) + step) % 3) }
+      expect bench == start
+    }
+  }
+}
+
+test "the scaling goes on from a limit that's moved, and not from one that's only touched" {
+  small = moved(scaled(25, :full), :sensor, 0)
+  expect small.shot.limit == 13
+  expect moved(moved(small, :limit, 14), :sensor, 2).shot.limit == 28
+  expect moved(moved(small, :limit, 13), :sensor, 2).shot.limit == 25
+}
