@@ -124,6 +124,24 @@ pub fn Bench.scale_limit(edit self, is_scaled: Bool) {
   @scaling = if is_scaled { Scaling.of(@shot) } else { none }
 }
 
+// The bench once a whole shot is loaded. If the limit was following the sensor, it goes on from the
+// shot's own.
+pub fn Bench.loaded(self, shot: Shot) -> Bench {
+  claim never panics
+  claim terminates
+  claim result.shot == shot and result.framing is none
+  claim result.camera_place == Bench(shot).camera_place
+  claim if @scaling is none {
+    result.scaling is none
+  } else {
+    result.scaling == Scaling { limit: shot.limit, sensor: shot.sensor }
+  }
+
+  var bench = Bench(shot)
+  bench.scale_limit(@scaling is not none)
+  bench
+}
+
 // The limit that the camera would have with this sensor.
 pub fn Bench.limit_on(self, sensor: Sensor) -> BlurLimit {
   claim never panics
@@ -252,7 +270,8 @@ pub fn Bench.adjusted(self, control: Control, value: Int) -> Bench? {
 pub type PortraitLens = Int where 37 <= it <= 200
 
 // The bench from which the essay's walk to this lens sets out. If the reader's own changes have put
-// the first portrait out of reach, it starts over from there, but she keeps her limit.
+// the first portrait out of reach, it starts over from there, but she keeps her limit. If that's
+// following the sensor, it follows it to full frame.
 pub fn Bench.ready_to_walk(self, focal_length: PortraitLens) -> Bench {
   claim never panics
   claim terminates
@@ -267,7 +286,10 @@ pub fn Bench.ready_to_walk(self, focal_length: PortraitLens) -> Bench {
     and end.shot.viewpoint.flower == mabel - 700
     and end.shot.viewpoint.tree == mabel + 6000
     and end.shot.sensor == :full
-    and end.shot.limit == @shot.limit
+    and end.shot.limit == @limit_on(:full)
+
+  // Like any other change of sensor, it leaves her own sensor's limit there for her to go back to.
+  claim result.scaling == @scaling and result.limit_on(@shot.sensor) == @shot.limit
 
   // She loses her own settings only if she has to.
   spec now = @shot.viewpoint
@@ -280,7 +302,7 @@ pub fn Bench.ready_to_walk(self, focal_length: PortraitLens) -> Bench {
     result.shot == Shot { ..@shot, lens: Lens { ..@shot.lens, focus: now.subject } }
       and result.camera_place == @camera_place
   } else {
-    result.shot == Shot { ..first_shot, limit: @shot.limit }
+    result.shot == Shot { ..first_shot, limit: @limit_on(:full) }
   }
 
   distance = focal_length * first_shot.viewpoint.subject / first_shot.lens.focal_length
@@ -288,7 +310,7 @@ pub fn Bench.ready_to_walk(self, focal_length: PortraitLens) -> Bench {
   var start = copy self
   start.keep_framing(true)
   if start.adjusted(:focal_length, focal_length)?.shot != Shot { ..portrait, limit: @shot.limit } {
-    start = Bench(Shot { ..first_shot, limit: @shot.limit })
+    start = Bench { ..Bench(Shot { ..first_shot, limit: @limit_on(:full) }), scaling: @scaling }
     start.keep_framing(true)
   }
 

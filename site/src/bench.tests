@@ -83,3 +83,15 @@ test "the scaling goes on from a limit that's moved, and not from one that's onl
   expect moved(moved(small, :limit, 14), :sensor, 2).shot.limit == 28
   expect moved(moved(small, :limit, 13), :sensor, 2).shot.limit == 25
 }
+
+test "the scaling goes on from a shot that's loaded, if it was on" {
+  small = Shot { ..first_shot, sensor: :half }
+  expect scaled(10, :full).loaded(small) == scaled(30, :half)
+  expect Bench(first_shot).loaded(small) == Bench(small)
+}
+
+test "a walk that starts over scales the limit to full frame, and can give hers back" {
+  start = scaled(60, :half).ready_to_walk(200)
+  expect start.shot == Shot { ..first_shot, limit: 100 }
+  expect moved(moved(start, :focal_length, 200), :sensor, 0).shot.limit == 60
+}
