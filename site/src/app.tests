@@ -46,7 +46,7 @@ test "going back to a slider in a narrow window brings it out from under the pic
   tab = open_tab("/")
   tab.resize(800, 800)
   tab.focus("Walk back to 6 m")
-  for _ in 0..16 { tab.press("shift+tab") }
+  for _ in 0..17 { tab.press("shift+tab") }
   expect tab.is_focused("Sensor") and is_focus_in_sight(tab, 800)
 }
 

@@ -33,9 +33,20 @@ pub fn keep_framing(is_kept: Bool) {
   @setup.keep_framing(is_kept)
 }
 
+// This changes nothing else, so a move goes on, and has to end with the switch as it's left here.
+pub fn scale_limit(is_scaled: Bool) {
+  @setup.scale_limit(is_scaled)
+  if edit @destination is some(end) { end.scale_limit(is_scaled) }
+}
+
 pub fn load(shot: Shot) {
   stop()
-  @setup = Bench(shot)
+  @setup = @setup.loaded(shot)
+}
+
+pub fn reset() {
+  stop()
+  @setup = Bench(first_shot)
 }
 
 // Leaves a move where it has got to, for good.
@@ -44,16 +55,23 @@ fn stop() {
   @destination = none
 }
 
+// Puts the camera where the move that's under way would end.
+fn finish() {
+  if @destination is some(end) { @setup = end }
+  @destination = none
+}
+
 // What the essay's buttons can show. A zoom stands still, and a walk goes on until its lens frames
 // Mabel as the first portrait does.
 pub type Move = focus(Thing) | opening(FNumber) | zoom(FocalLength) | walk(PortraitLens)
 
-// Makes a move smoothly. Any other kind of change stops it, so it never fights the reader's hand.
+// Makes a move smoothly. Any other change to the picture stops it, so it never fights the reader's
+// hand.
 pub action play(move: Move) {
   restart if running
 
   // An unfinished move jumps to its end, so this one is worked out as if the reader had waited.
-  if @destination is some(earlier) { @setup = earlier }
+  finish()
   (control, target, time) = match move {
     :focus(thing) => (Control.focus, Int(@setup.shot.distance(thing)), 900ms)
     :opening(f_number) => (Control.opening, f_number, 900ms)
@@ -67,8 +85,7 @@ pub action play(move: Move) {
     }
   }
 
-  end = turned(control, target)
-  @destination = end
+  @destination = turned(control, target)
   if not Window.matches_media("(prefers-reduced-motion: reduce)") {
     from = F64(@setup.value(control))
     started = await Window.next_frame()
@@ -80,8 +97,7 @@ pub action play(move: Move) {
     }
   }
 
-  @setup = end
-  @destination = none
+  finish()
 }
 
 // A control's value, in words.

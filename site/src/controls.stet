@@ -1,6 +1,6 @@
 // The sliders under the drawings.
 import icons { Icon }
-import ./bench { Control, first_shot }
+import ./bench { Control }
 import ./camera
 import ./notches
 import ./own_pair { KeepButtons }
@@ -10,20 +10,26 @@ const sliders: List<Control> = [:focus, :opening, :limit, :walk, :focal_length, 
 pub view Controls() {
   <div class="controls">
     for control in sliders { <Slider control={control}/> }
-    <label class="framing">
-      <input
-        type="checkbox"
-        role="switch"
-        checked={camera.setup.framing is not none}
-        on.change={camera.keep_framing(checked)}
-      />
-      "Keep Mabel the same size as I walk"
-    </label>
-    <button class="ghost small" on.click={camera.load(first_shot)}>
-      <Icon name={icons.rotate_ccw}/>"Reset the camera"
-    </button>
+    <div class="switches">
+      <Switch is_on={camera.setup.framing is not none} on.flip={camera.keep_framing(value)}>
+        "Keep Mabel the same size as I walk"
+      </Switch>
+      <Switch is_on={camera.setup.scaling is not none} on.flip={camera.scale_limit(value)}>
+        "Scale the limit with the sensor"
+      </Switch>
+      <button class="ghost small" on.click={camera.reset()}>
+        <Icon name={icons.rotate_ccw}/>"Reset the camera"
+      </button>
+    </div>
     <KeepButtons/>
   </div>
+}
+
+view Switch(is_on: Bool, children: view(), on.flip: Bool) {
+  <label>
+    <input type="checkbox" role="switch" checked={is_on} on.change={on.flip(checked)}/>
+    children()
+  </label>
 }
 
 view Slider(control: Control) {
