@@ -76,6 +76,11 @@ view Limit() {
     <p class="judgment">
       "With a limit of {camera.reading(:limit)}, {words.sharp_things(camera.current)}."
     </p>
+    <p>
+      "A smaller sensor is enlarged more to make the same print, circles and all, "
+      "so it needs a stricter limit. Turn on “Scale the limit with the sensor”, "
+      "and your limit follows the sensor's width, as far as its slider goes."
+    </p>
   </section>
 }
 
@@ -132,7 +137,7 @@ view Walk() {
     <p id="walk-warning">
       <small>
         "If you've changed the framing or the garden, the walk starts over at f/2, "
-        "and keeps only your blur limit."
+        "and keeps only your blur limit. If that's following the sensor, it's scaled to full frame."
       </small>
     </p>
     <dl id="walk-figures">

@@ -43,6 +43,13 @@ test "three judges give one picture three verdicts" {
   expect tab.is_visible("With a limit of 100 µm, nothing is sharp.")
 }
 
+test "the essay says why a smaller sensor needs a stricter limit, and names the switch" {
+  tab = open_tab("/")
+  part = css("section", showing: "Decide what counts as sharp")
+  expect tab.has_text(part, "A smaller sensor is enlarged more")
+  expect tab.has_text(part, "Turn on “{tab.texts(css(".switches label"))[1]}”")
+}
+
 test "the zoom buttons stand still, even straight after a walk" {
   tab = open_tab("/")
   watch(tab, "Walk back to 6 m")
@@ -176,7 +183,7 @@ test "the essay says beforehand that the limits and the walk can replace the rea
       + "and only the judge changes.",
   )
   warning = "If you've changed the framing or the garden, the walk starts over at f/2, "
-    + "and keeps only your blur limit."
+    + "and keeps only your blur limit. If that's following the sensor, it's scaled to full frame."
   expect tab.texts(css(".tries + #walk-warning small")) == [warning]
   expect tab.count(css("button[aria-describedby=walk-warning]", showing: "Walk")) == 2
 }
