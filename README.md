@@ -13,6 +13,13 @@ It's written in Stet, whose pages are experimental, and it has only been tried i
     stet test --thorough --scripts      # needs Chromium and Python 3
     stet release                        # writes the site to site/dist
 
+## Open questions
+
+Both are about "Scale the limit with the sensor".
+
+- **Should a walk that starts over scale the limit?** It puts the camera on full frame, and keeps her limit. While the switch is on, that's taken as a change of sensor, so 15 µm on half size becomes 30 µm. If it kept the 15, she'd be back on full frame without the limit that she had there.
+- **Should the "Blur limit" slider go further?** It still runs from 5 to 100 µm, as do links and saved pictures. So 60 µm on half size is 100 µm on full frame, and not 120. It's 60 again when she comes back.
+
 ## The rules that it keeps
 
 **A thing is labeled sharp exactly when its blur circle is within the chosen limit.**
@@ -45,21 +52,22 @@ It's written in Stet, whose pages are experimental, and it has only been tried i
 - Only tested: that the formula for two shapes meeting agrees with a search of sight lines, and that the picture is painted with the same outlines and projection.
 
 **While "Scale the limit with the sensor" is on, the limit follows the sensor's width. Trying other sensors and coming back gives the limit that she had.**
-- It's scaled from the limit and sensor that she had when she last turned the switch on, moved the limit or loaded a picture. It goes to the nearest whole micron, with halves rounded up, and stops at the slider's ends, 5 and 100 µm.
-- Turning the switch on or off changes nothing else, and doesn't stop one of the essay's moves. "Reset the camera" and a reload turn it off, and nothing else does.
-- With the switch off, the sensor leaves the limit alone.
+- Proved: it's scaled from the limit and sensor that she had when she last turned the switch on, moved the limit or loaded a picture. It goes to the nearest whole micron, with halves rounded up, and stops at the slider's ends, 5 and 100 µm. A smaller sensor never gets a looser limit.
+- Proved: after any number of turns of any sliders or handles but the limit's, her own sensor has just the limit that she had. Neither the other switch nor a walk that starts over loses it.
+- Proved: turning the switch on or off changes no other setting. No slider, handle, walk or loaded picture turns it on or off, and a picture is loaded with its own limit. With the switch off, the sensor leaves the limit alone.
+- Turning it off forgets what the limit was scaled from. Turned on again, it goes on from the limit that's showing, even if that was rounded or stopped.
+- Only tested: that the page's switch and buttons ask for those changes, that "Reset the camera" and a reload turn it off, that it doesn't stop one of the essay's moves, and that a kept picture has the scaled limit.
 
 **A control changes only what it says.**
-- Proved: each control takes just the values that the lens and the garden allow, and leaves alone whatever isn't tied to it. None changes the blur limit, the f-number or the sensor but their own. The three things stay in order and in the garden, and a walk moves none of them.
+- Proved: each control takes just the values that the lens and the garden allow, and leaves alone whatever isn't tied to it. None changes the blur limit, the f-number or the sensor but their own, except that the sensor moves the limit while it's being scaled. The three things stay in order and in the garden, and a walk moves none of them.
 - Proved: while Mabel's size is being kept, she's in focus, at a distance in proportion to the focal length, to the millimeter. That holds her size to half a percent. A walk then stops at the first whole focal length that takes it far enough.
 - Proved: a control has a notch at the value that it's showing, and none at a value that it would refuse.
 - Only tested: where the other notches are, and that each slider, handle and button asks for the right change.
 - Some buttons load a whole shot, so this rule doesn't cover them. "Reset the camera", the essay's three limits and "Try A on your camera" replace every setting. When the essay's walk starts over, it replaces all but the limit. There's no undo, and a reload resets the camera too. The essay says beside its buttons when they'll replace her settings.
 
 **A walk button always ends on the first portrait's framing and garden, with the reader's blur limit.**
-- Proved: from any settings, the walk that's worked out ends on full frame, with Mabel in focus at 30 times the focal length, the hollyhock 0.7 m in front of her and the tree 6 m behind. The limit is the reader's.
+- Proved: from any settings, the walk that's worked out ends on full frame, with Mabel in focus at 30 times the focal length, the hollyhock 0.7 m in front of her and the tree 6 m behind. The limit is the reader's. While it's being scaled with the sensor, it's her limit for full frame.
 - Proved: it starts over just when the lens and the distance are out of that proportion, the sensor is smaller, the hollyhock or the tree isn't that far from Mabel, or the garden has no room left for the walk. It then starts from the first portrait, at f/2, and keeps only her limit. Any other walk keeps her f-number too.
-- While the limit is scaled with the sensor, a walk that starts over from a smaller sensor ends with her limit for full frame.
 - The garden is measured from Mabel, so moving all three things alike doesn't count as changing it.
 - Only tested: that the two buttons play that walk to its end.
 
@@ -94,7 +102,7 @@ It's all in site/src, with each file's tests and styles beside it.
 
 | | |
 |-|-|
-| The rules | optics, outline, shot, bench, notches, comparison, measure, figures, link, words, numerals |
+| The rules | optics, outline, shot, scaling, bench, notches, comparison, measure, figures, link, words, numerals |
 | The content | scene, lights, artwork, sayings, essay |
 | The state | camera, with the current drag in handles, the answers in quiz and the reader's pair in kept |
 | The views | app, photo, ray_diagram (laid out by rays), garden, readouts, controls, pair, own_pair, zone_strip, with jumps to go between them |
