@@ -325,8 +325,6 @@ pub proof fn a_control_takes_the_value_that_it_has(bench: Bench, control: Contro
     prove (bench.shot.viewpoint.subject * kept.focal_length).ceil_div(kept.distance)
       == bench.shot.lens.focal_length
   }
-
-  prove bench.allows(control, bench.value(control))
 }
 
 // She may turn anything but the limit, to any values and as often as she likes. Whenever she's back
