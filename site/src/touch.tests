@@ -1,0 +1,43 @@
+// Tests of scrolling and dragging with a finger. Points are in pixels from the window's corner.
+import test_tabs { BrowserTab, css, open_blank_tab }
+import ./reading { settings }
+
+with test_tabs
+
+const first_portrait = "3 m | f/2 | 30 µm | 3 m | 100 mm | Full frame"
+
+fn open_phone(width: Int = 390, height: Int = 844) -> BrowserTab {
+  tab = open_blank_tab()
+  tab.add_touch_screen()
+  tab.resize(width, height)
+  tab.visit("/")
+  tab
+}
+
+fn scrolled(tab: BrowserTab) -> F64 { -tab.bounding_box(css("main")).y }
+
+// Puts a finger down, makes each of these moves, and lifts it. Gives how far the page scrolled.
+fn swipe(tab: BrowserTab, from: (F64, F64), moves: [(F64, F64)]) -> F64 {
+  before = scrolled(tab)
+  var x = from.0, y = from.1
+  tab.finger_down(css("main"), x, y + before)
+  for (right, down) in moves {
+    x += right
+    y += down
+    tab.finger_move(css("main"), x, y + scrolled(tab))
+  }
+
+  tab.finger_up()
+  scrolled(tab) - before
+}
+
+test "swipes up the middle of a phone reach the foot of the page, and swipes down the title" {
+  set_time_limit(120s)
+  (width, height) = each((667, 375), (844, 390), (390, 844))
+  tab = open_phone(width, height)
+  (x, y) = (F64(width) / 2.0, F64(height) / 2.0)
+  foot = tab.bounding_box(css("main")).height - F64(height)
+  while scrolled(tab) < foot - 1.0 { expect swipe(tab, (x, y + 100.0), [(0.0, -200.0)]) > 0.0 }
+  while scrolled(tab) > 0.0 { expect swipe(tab, (x, y - 100.0), [(0.0, 200.0)]) < 0.0 }
+  expect settings(tab) == first_portrait
+}
