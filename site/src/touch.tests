@@ -1,5 +1,5 @@
 // Tests of scrolling and dragging with a finger. Points are in pixels from the window's corner.
-import test_tabs { BrowserTab, css, open_blank_tab }
+import test_tabs { BoundingBox, BrowserTab, css, open_blank_tab }
 import ./reading { settings }
 
 with test_tabs
@@ -15,6 +15,17 @@ fn open_phone(width: Int = 390, height: Int = 844) -> BrowserTab {
 }
 
 fn scrolled(tab: BrowserTab) -> F64 { -tab.bounding_box(css("main")).y }
+
+// Turns the wheel until the target is below the picture, with room to swipe. Gives where it is.
+fn bring_in(tab: BrowserTab, target: Str) -> BoundingBox {
+  tab.scroll_by(css("html"), 0.0, tab.bounding_box(target).y - 450.0)
+  tab.bounding_box(target)
+}
+
+// The point that's these shares of the way across a box and down it.
+fn within(box: BoundingBox, across: F64, down: F64 = 0.5) -> (F64, F64) {
+  (box.x + across * box.width, box.y + down * box.height)
+}
 
 // Puts a finger down, makes each of these moves, and lifts it. Gives how far the page scrolled.
 fn swipe(tab: BrowserTab, from: (F64, F64), moves: [(F64, F64)]) -> F64 {
@@ -40,4 +51,19 @@ test "swipes up the middle of a phone reach the foot of the page, and swipes dow
   while scrolled(tab) < foot - 1.0 { expect swipe(tab, (x, y + 100.0), [(0.0, -200.0)]) > 0.0 }
   while scrolled(tab) > 0.0 { expect swipe(tab, (x, y - 100.0), [(0.0, 200.0)]) < 0.0 }
   expect settings(tab) == first_portrait
+}
+
+test "a swipe scrolls from anywhere on the workbench, except the opening's knob" {
+  set_time_limit(120s)
+  tab = open_phone()
+  parts = tab.count(css(".workbench > *"))
+  part = css(".workbench > :nth-child({each(1..=parts)})")
+  for across in [0.05, 0.16, 0.38, 0.57, 0.85] {
+    for down in [0.06, 0.25, 0.45, 0.68] {
+      (x, y) = within(bring_in(tab, part), across, down)
+      finger = BoundingBox { x, y, width: 1.0, height: 1.0 }
+      is_on_knob = finger.overlaps(tab.bounding_box(css(".handle-opening .knob")))
+      expect (swipe(tab, (x, y), [(0.0, -60.0)]) > 0.0) == not is_on_knob
+    }
+  }
 }
