@@ -27,7 +27,7 @@ h1, h2, h3 { font-family: var(--font-heading); font-weight: 500; letter-spacing:
 .artwork { position: absolute; width: 0; height: 0 }
 
 /* What the drawings have in common. */
-.drawing { display: block; width: 100%; background: var(--panel); border-radius: var(--radius); user-select: none }
+.drawing { display: block; width: 100%; background: var(--panel); border-radius: var(--radius); user-select: none; touch-action: pan-y }
 :where(.drawing) text { fill: #aeb2cc; font-size: 12px; text-anchor: middle }
 .focus-line { stroke: var(--handle); stroke-dasharray: 4 4 }
 

@@ -1,4 +1,4 @@
-svg.drawing { background: linear-gradient(#1b1d31 20%, #372f52); touch-action: pan-y }
+svg.drawing { background: linear-gradient(#1b1d31 20%, #372f52) }
 .view { fill: #ffffff12 }
 .zone { fill: var(--sharp); fill-opacity: 0.24; stroke: var(--sharp); stroke-opacity: 0.5 }
 .ground { fill: #182729 }

@@ -47,6 +47,8 @@ fn press(event: KeyEvent, control: Control) {
 }
 
 // Something that a pointer can drag a control by. Its children have their origin at `x` and `y`.
+// The opening's knob goes up and down, so it has to keep the page from scrolling. `touch-action`
+// can't do that for a part of an SVG.
 pub view DragArea(control: Control, x: F64, y: F64, children: view(), ...g) {
   <g
     class="handle handle-{control.name}"
@@ -55,6 +57,7 @@ pub view DragArea(control: Control, x: F64, y: F64, children: view(), ...g) {
     on.pointermove={}
     on.pointerup={let_go(event)}
     on.pointercancel={let_go(event)}
+    on.touchmove={if control == :opening { event.prevent_default() }}
     ...
   >
     children()

@@ -1,4 +1,3 @@
-svg { touch-action: none }
 .sensor { stroke: var(--line); stroke-width: 7; stroke-linecap: round }
 .cone { stroke: var(--thing); stroke-linejoin: round; mix-blend-mode: screen }
 .cone polygon { fill: var(--thing); fill-opacity: 0.2 }

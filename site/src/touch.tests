@@ -67,3 +67,10 @@ test "a swipe scrolls from anywhere on the workbench, except the opening's knob"
     }
   }
 }
+
+test "the opening's knob is dragged up without scrolling the page" {
+  tab = open_phone()
+  knob = within(tab.bounding_box(css(".handle-opening .knob")), 0.5)
+  expect swipe(tab, knob, [(0.0, -150.0)]) == 0.0
+  expect settings(tab) == "3 m | f/22 | 30 µm | 3 m | 100 mm | Full frame"
+}
