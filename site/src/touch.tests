@@ -1,10 +1,16 @@
 // Tests of scrolling and dragging with a finger. Points are in pixels from the window's corner.
-import test_tabs { BoundingBox, BrowserTab, css, open_blank_tab }
-import ./reading { settings }
+import test_tabs { BoundingBox, BrowserTab, css, open_blank_tab, wait }
+import ./reading { distances, settings }
 
 with test_tabs
 
 const first_portrait = "3 m | f/2 | 30 µm | 3 m | 100 mm | Full frame"
+const scale = "Scale the limit with the sensor"
+const same_size = "Keep Mabel the same size as I walk"
+
+const sliders: List<Text> = [
+  "Focus", "Opening", "Blur limit", "Distance to Mabel", "Focal length", "Sensor",
+]
 
 fn open_phone(width: Int = 390, height: Int = 844) -> BrowserTab {
   tab = open_blank_tab()
@@ -25,6 +31,14 @@ fn bring_in(tab: BrowserTab, target: Str) -> BoundingBox {
 // The point that's these shares of the way across a box and down it.
 fn within(box: BoundingBox, across: F64, down: F64 = 0.5) -> (F64, F64) {
   (box.x + across * box.width, box.y + down * box.height)
+}
+
+// The middle of a slider's thumb, which is 16 pixels wide.
+fn thumb(tab: BrowserTab, slider: Str) -> (F64, F64) {
+  box = bring_in(tab, slider)
+  last = tab.attribute(slider, "max") else panic("{slider} has no last notch")
+  share = reading.figure(tab.value(slider)) / reading.figure(last)
+  (box.x + 8.0 + share * (box.width - 16.0), box.y + box.height / 2.0)
 }
 
 // Puts a finger down, makes each of these moves, and lifts it. Gives how far the page scrolled.
@@ -73,4 +87,72 @@ test "the opening's knob is dragged up without scrolling the page" {
   knob = within(tab.bounding_box(css(".handle-opening .knob")), 0.5)
   expect swipe(tab, knob, [(0.0, -150.0)]) == 0.0
   expect settings(tab) == "3 m | f/22 | 30 µm | 3 m | 100 mm | Full frame"
+}
+
+fn expect_first_portrait_with_both_switches(tab: BrowserTab) {
+  expect settings(tab) == first_portrait and distances(tab) == [9.0, 3.0, 2.3]
+  expect tab.is_checked(scale) and tab.is_checked(same_size)
+}
+
+test "a swipe up from a slider's track or thumb only scrolls" {
+  set_time_limit(120s)
+  tab = open_phone()
+  for switch in [scale, same_size] { tab.click(switch) }
+  for slider in sliders {
+    expect swipe(tab, within(bring_in(tab, slider), 0.7), [(0.0, -150.0)]) > 0.0
+    expect swipe(tab, thumb(tab, slider), [(0.0, -150.0)]) > 0.0
+    expect_first_portrait_with_both_switches(tab)
+  }
+}
+
+test "a swipe up from a handle only scrolls, though it drifts to the right" {
+  set_time_limit(120s)
+  tab = open_phone()
+  for switch in [scale, same_size] { tab.click(switch) }
+  for (handle, across, down) in [
+    ("The lens", 0.5, 0.07), ("Light from the hollyhock", 0.5, 0.5), ("Light from Mabel", 0.5, 0.5),
+    ("Light from the tree", 0.5, 0.5), ("The plane of focus", 0.5, 0.5),
+    ("Move the hollyhock", 0.5, 0.5), ("Move Mabel", 0.5, 0.5), ("Move the tree", 0.5, 0.5),
+    ("The photographer", 0.5, 0.5),
+  ] {
+    expect swipe(tab, within(bring_in(tab, handle), across, down), [(10.0, -150.0)]) > 0.0
+    expect_first_portrait_with_both_switches(tab)
+  }
+}
+
+test "a swipe from the limit's track leaves alone the limit that's being scaled from" {
+  tab = open_phone()
+  tab.type("Sensor", "0")
+  tab.type("Blur limit", "55")
+  tab.click(scale)
+  tab.type("Sensor", "2")
+  expect swipe(tab, within(bring_in(tab, "Blur limit"), 0.5), [(0.0, -150.0)]) > 0.0
+  expect settings(tab) == "3 m | f/2 | 100 µm | 3 m | 100 mm | Full frame"
+  expect tab.value("Blur limit") == "95"
+  tab.type("Sensor", "0")
+  expect settings(tab) == "3 m | f/2 | 60 µm | 3 m | 100 mm | Half size"
+}
+
+test "one of the essay's moves plays on through a swipe from a slider" {
+  tab = open_phone()
+  tab.set_frame_rate(10)
+  tab.click("Focus on the tree")
+  wait(300ms)
+  expect swipe(tab, within(bring_in(tab, "Blur limit"), 0.7), [(0.0, -150.0)]) > 0.0
+  expect not settings(tab).starts_with("9 m")
+  wait(1s)
+  expect settings(tab) == "9 m | f/2 | 30 µm | 3 m | 100 mm | Full frame"
+}
+
+test "a sideways drag moves a slider or a handle, and a tap sets a slider" {
+  set_time_limit(120s)
+  tab = open_phone()
+  expect swipe(tab, thumb(tab, "Focal length"), [(100.0, 0.0)]) == 0.0
+  expect swipe(tab, within(bring_in(tab, "Sensor"), 0.03), []) == 0.0
+  expect swipe(tab, within(bring_in(tab, "Move Mabel"), 0.5), [(60.0, 0.0)]) == 0.0
+  expect settings(tab) == "3 m | f/2 | 30 µm | 2.4 m | 200 mm | Half size"
+
+  // That's 74 of the drawing's units, and each millimeter takes 0.55.
+  expect swipe(tab, within(bring_in(tab, "The lens"), 0.5), [(60.0, 0.0)]) == 0.0
+  expect settings(tab) == "3 m | f/2 | 30 µm | 2.4 m | 66 mm | Half size"
 }
