@@ -1,4 +1,5 @@
 // Tests of scrolling and dragging with a finger. Points are in pixels from the window's corner.
+import random
 import test_tabs { BoundingBox, BrowserTab, css, open_blank_tab, wait }
 import ./reading { distances, settings }
 
@@ -23,9 +24,9 @@ fn open_phone(width: Int = 390, height: Int = 844) -> BrowserTab {
 fn scrolled(tab: BrowserTab) -> F64 { -tab.bounding_box(css("main")).y }
 
 // Turns the wheel until the target is below the picture, with room to swipe. Gives where it is.
-fn bring_in(tab: BrowserTab, target: Str) -> BoundingBox {
-  tab.scroll_by(css("html"), 0.0, tab.bounding_box(target).y - 450.0)
-  tab.bounding_box(target)
+fn bring_in(tab: BrowserTab, target: Str, index: Int = 0) -> BoundingBox {
+  tab.scroll_by(css("html"), 0.0, tab.bounding_boxes(target)[index].y - 450.0)
+  tab.bounding_boxes(target)[index]
 }
 
 // The point that's these shares of the way across a box and down it.
@@ -155,4 +156,65 @@ test "a sideways drag moves a slider or a handle, and a tap sets a slider" {
   // That's 74 of the drawing's units, and each millimeter takes 0.55.
   expect swipe(tab, within(bring_in(tab, "The lens"), 0.5), [(60.0, 0.0)]) == 0.0
   expect settings(tab) == "3 m | f/2 | 30 µm | 2.4 m | 66 mm | Half size"
+}
+
+// All that the workbench says, and where each slider's thumb is.
+fn camera_state(tab: BrowserTab) -> (List<Text>, List<Text>, List<Bool>) {
+  (
+    tab.texts(css(".slider b, .readout")),
+    sliders.map(slider => tab.value(slider)),
+    [scale, same_size].map(switch => tab.is_checked(switch)),
+  )
+}
+
+// The controls are read from the page, so that a new one is tried too.
+test "a swipe in any direction, from any control, never both scrolls and changes the camera" {
+  set_time_limit(120s)
+  var rng = random.new(each(1, 2, 3, 4)), scrolls = 0, drags = 0
+  tab = open_phone()
+  for switch in [scale, same_size] { tab.click(switch) }
+  controls = css(".workbench :is(input, [role=slider])")
+  for index in 0..tab.count(controls) {
+    from = within(bring_in(tab, controls, index: index), 0.3 + 0.4 * rng.float())
+    wobble = (F64(rng.below(21) - 10), F64(rng.below(21) - 10))
+    stroke = (F64(20 * rng.below(7) - 60), F64(20 * rng.below(6) - 50))
+    before = camera_state(tab)
+    if swipe(tab, from, [wobble, stroke, (0.0, -30.0)]) != 0.0 {
+      expect camera_state(tab) == before
+      scrolls += 1
+    } else if camera_state(tab) != before {
+      drags += 1
+    }
+  }
+
+  expect scrolls > 0 and drags > 0
+}
+
+test "a second finger that lands on a slider in the middle of a scroll leaves it alone" {
+  tab = open_phone()
+  _ = bring_in(tab, "Opening")
+  before = scrolled(tab)
+  tab.finger_down(css("main"), 5.0, before + 600.0)
+  tab.finger_move(css("main"), 5.0, before + 550.0)
+  tab.finger_down("Opening", 130.0, 12.0, finger: 2)
+  tab.finger_up(finger: 2)
+  tab.finger_up()
+  expect scrolled(tab) > before and settings(tab) == first_portrait
+}
+
+test "a finger that stops the page from gliding doesn't set the slider that it lands on" {
+  tab = open_phone()
+  _ = bring_in(tab, "Sensor")
+  expect swipe(tab, (5.0, 600.0), [(0.0, 100.0)]) < 0.0
+
+  // A test's page doesn't glide by itself, so the wheel keeps it moving.
+  for _ in 0..6 {
+    tab.scroll_by(css("html"), 0.0, -20.0)
+    wait(30ms)
+  }
+
+  track = within(tab.bounding_box("Sensor"), 0.03)
+  expect swipe(tab, track, []) == 0.0 and settings(tab) == first_portrait
+  wait(200ms)
+  expect swipe(tab, track, []) == 0.0 and settings(tab).ends_with("Half size")
 }
