@@ -1,9 +1,10 @@
 // Draws the garden from the side and to scale, with the photographer, her view and the sharp zone.
-import ./bench
+import ./bench { Control }
 import ./camera
 import ./handles { DragArea, Handle, Knob }
 import ./lights
 import ./outline { eye_level }
+import ./rays { Point }
 import ./scene { Thing }
 import ./words
 
@@ -18,8 +19,8 @@ live camera_x = far_end_x + scale * F64(camera.setup.camera_place)
 
 fn x_of(distance: Int) -> F64 { @camera_x - scale * F64(distance) }
 
-fn drag(event: PointerEvent) {
-  (control, point) = handles.dragged(event, width) else return
+fn drag(to: (Control, Point)?) {
+  (control, point) = to else return
   span = if control == :walk {
     point.x - x_of(camera.current.distance(:subject))
   } else {
@@ -39,7 +40,8 @@ pub view Garden() {
       viewBox="0 0 {width} {height}"
       role="group"
       aria-label="The garden from the side"
-      on.pointermove={drag(event)}
+      on.pointermove={drag(handles.dragged(event, width))}
+      on.pointerup={drag(handles.dropped(event, width))}
     >
       <FieldOfView/>
       far_x = max(0.0, @zone.far.map(far => x_of(far)) else 0.0)

@@ -3,31 +3,48 @@ import ./bench { Control }
 import ./camera
 import ./notches
 import ./rays { Point }
+import ./swipe { Swipe }
 
 // A drag that's under way. It's measured from its start, so a handle doesn't jump when it's taken
 // by its edge, or drift after it has been pushed against a limit.
-data Grip { control: Control, pointer: Int, handle_start: Point, pointer_start: Point }
+data Grip { control: Control, handle_start: Point, swipe: Swipe }
 
 var grip: Grip? = none
 
-// The control that this pointer holds, and where it has been dragged to in a drawing of this width.
+// The control that this pointer is dragging, and where it has got to in a drawing of this width.
 pub fn dragged(event: PointerEvent, width: F64) -> (Control, Point)? {
-  held = try @grip
-  if held.pointer != event.id { return none }
+  edit held = try @grip
+  if held.swipe.pointer != event.id { return none }
+  held.swipe.follow(event)
+  if held.swipe.intent == :drag { held.place(event, width) } else { none }
+}
+
+// Lets go of a handle. A finger that only nudged it sideways hasn't moved it yet, so this then
+// gives what `dragged` would have.
+pub fn dropped(event: PointerEvent, width: F64) -> (Control, Point)? {
+  if @grip?.swipe.pointer != event.id { return none }
+  held = try @grip.take()
+  is_nudge = held.swipe.intent == :undecided and held.swipe.is_sideways(event)
+  if is_nudge { held.place(event, width) } else { none }
+}
+
+fn Grip.place(self, event: PointerEvent, width: F64) -> (Control, Point) {
   scale = width / event.width
-  x = held.handle_start.x + (event.client_x - held.pointer_start.x) * scale
-  y = held.handle_start.y + (event.client_y - held.pointer_start.y) * scale
-  (held.control, Point { x, y })
+  Point { x, y } = @swipe.travel(event)
+  (@control, Point { x: @handle_start.x + x * scale, y: @handle_start.y + y * scale })
 }
 
 fn take_hold(event: PointerEvent, control: Control, handle_start: Point) {
   if event.button != 0 { return }
-  pointer_start = Point { x: event.client_x, y: event.client_y }
-  @grip = Grip { control, pointer: event.id, handle_start, pointer_start }
+  var swipe = Swipe(event)
+
+  // The opening's knob goes up and down, so a swipe from there is always a drag.
+  if control == :opening { swipe.intent = :drag }
+  @grip = Grip { control, handle_start, swipe }
 }
 
 fn let_go(event: PointerEvent) {
-  if @grip?.pointer == event.id { @grip = none }
+  if @grip?.swipe.pointer == event.id { @grip = none }
 }
 
 // Left and Right move a handle that way on the screen, where most values grow toward the left.
@@ -47,17 +64,15 @@ fn press(event: KeyEvent, control: Control) {
 }
 
 // Something that a pointer can drag a control by. Its children have their origin at `x` and `y`.
-// The opening's knob goes up and down, so it has to keep the page from scrolling. `touch-action`
-// can't do that for a part of an SVG.
+// It holds the page still during a drag, which `touch-action` can't do for a part of an SVG.
 pub view DragArea(control: Control, x: F64, y: F64, children: view(), ...g) {
   <g
     class="handle handle-{control.name}"
     transform="translate({x} {y})"
     on.pointerdown={take_hold(event, control, Point { x, y })}
     on.pointermove={}
-    on.pointerup={let_go(event)}
     on.pointercancel={let_go(event)}
-    on.touchmove={if control == :opening { event.prevent_default() }}
+    on.touchmove={if @grip?.swipe.intent == :drag { event.prevent_default() }}
     ...
   >
     children()

@@ -1,8 +1,8 @@
 // Draws the light from the three things, through the lens and onto the sensor.
-import ./bench
+import ./bench { Control }
 import ./camera
 import ./handles { Handle, Knob }
-import ./rays { axis, sensor_x }
+import ./rays { Point, axis, sensor_x }
 import ./scene { Thing }
 
 live lens = camera.current.lens
@@ -11,8 +11,8 @@ live opening = rays.opening_radius(@lens)
 
 const glass_radius = 100.0
 
-fn drag(event: PointerEvent) {
-  (control, point) = handles.dragged(event, rays.width) else return
+fn drag(to: (Control, Point)?) {
+  (control, point) = to else return
   camera.turn(control, rays.value_at(@lens, control, point))
 }
 
@@ -23,7 +23,8 @@ pub view RayDiagram() {
     viewBox="0 0 {rays.width} {rays.height}"
     role="group"
     aria-label="Rays through the lens"
-    on.pointermove={drag(event)}
+    on.pointermove={drag(handles.dragged(event, rays.width))}
+    on.pointerup={drag(handles.dropped(event, rays.width))}
   >
     <clipPath id="medallion"><circle r="18"/></clipPath>
     focus_x = rays.distance_x(@lens.focus)

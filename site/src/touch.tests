@@ -45,10 +45,11 @@ fn thumb(tab: BrowserTab, slider: Str) -> (F64, F64) {
 // Puts a finger down, makes each of these moves, and lifts it. Gives how far the page scrolled.
 fn swipe(tab: BrowserTab, from: (F64, F64), moves: [(F64, F64)]) -> F64 {
   before = scrolled(tab)
+  width = tab.bounding_box(css("main")).width
   var x = from.0, y = from.1
   tab.finger_down(css("main"), x, y + before)
   for (right, down) in moves {
-    x += right
+    x = (x + right).clamp(1.0, width - 1.0)  // A finger can't leave the glass.
     y += down
     tab.finger_move(css("main"), x, y + scrolled(tab))
   }
@@ -156,6 +157,28 @@ test "a sideways drag moves a slider or a handle, and a tap sets a slider" {
   // That's 74 of the drawing's units, and each millimeter takes 0.55.
   expect swipe(tab, within(bring_in(tab, "The lens"), 0.5), [(60.0, 0.0)]) == 0.0
   expect settings(tab) == "3 m | f/2 | 30 µm | 2.4 m | 66 mm | Half size"
+}
+
+test "a slanting swipe scrolls if it starts steeper than 45 degrees, and otherwise drags" {
+  set_time_limit(120s)
+  control = each("Blur limit", "Move the tree")
+  tab = open_phone()
+  for (moves, is_scroll) in [
+    ([(10.0, 0.0), (0.0, -60.0)], true), ([(36.0, -40.0), (40.0, 0.0)], true),
+    ([(40.0, -40.0), (0.0, -60.0)], false), ([(0.0, -10.0), (-40.0, 0.0)], false),
+  ] {
+    before = camera_state(tab)
+    expect (swipe(tab, within(bring_in(tab, control), 0.5), moves) > 0.0) == is_scroll
+    expect (camera_state(tab) == before) == is_scroll
+  }
+}
+
+test "a nudge that's too short to scroll moves a handle, but only sideways" {
+  tab = open_phone()
+  for (nudge, tree) in [((3.0, -10.0), 9.0), ((9.0, 0.0), 8.6)] {
+    expect swipe(tab, within(bring_in(tab, "Move the tree"), 0.5), [nudge]) == 0.0
+    expect distances(tab) == [tree, 3.0, 2.3]
+  }
 }
 
 // All that the workbench says, and where each slider's thumb is.
