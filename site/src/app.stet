@@ -9,10 +9,11 @@ import ./photo { Photo }
 import ./quiz { Quiz }
 import ./ray_diagram { RayDiagram }
 import ./readouts { Readouts }
+import ./swipe
 import ./words
 
 view Page() {
-  <main class="dark">
+  <main class="dark" on.pointercancel={swipe.watch_for_glide()}>
     <Artwork/>
     <div class="spread">
       <header id="top">

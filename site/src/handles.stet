@@ -38,8 +38,8 @@ fn take_hold(event: PointerEvent, control: Control, handle_start: Point) {
   if event.button != 0 { return }
   var swipe = Swipe(event)
 
-  // The opening's knob goes up and down, so a swipe from there is always a drag.
-  if control == :opening { swipe.intent = :drag }
+  // The opening's knob goes up and down, so it's dragged whichever way the finger goes.
+  if control == :opening and swipe.intent == :undecided { swipe.intent = :drag }
   @grip = Grip { control, handle_start, swipe }
 }
 

@@ -1,4 +1,5 @@
 // Tells a finger that's dragging a control from one that's scrolling the page.
+import browser
 import ./rays { Point }
 
 // Chromium starts to scroll by the time a finger has gone this many pixels, if it has gone farther
@@ -10,12 +11,36 @@ pub type Intent = undecided | drag | scroll
 // A pointer that's down on a control.
 pub data Swipe { pointer: Int, start: Point, intent: Intent }
 
-// A mouse can't scroll by dragging, so there's nothing to wait for.
+// Whether the page is still moving from a swipe that has ended.
+var is_gliding = false
+
+// Call this when the browser takes a finger over to scroll.
+pub action watch_for_glide() {
+  restart if running
+
+  @is_gliding = false
+  await Window.wait_for(["touchend", "touchcancel"])
+  loop {
+    before = window.scroll_y
+    await sleep(50ms)
+    @is_gliding = window.scroll_y != before
+    if not @is_gliding { break }
+  }
+}
+
+// A mouse can't scroll by dragging, and a finger on a gliding page is only there to scroll it or
+// stop it.
+table first_intent(is_finger: Bool, is_page_gliding: Bool) -> Intent {
+  false | _     => :drag
+  true  | true  => :scroll
+  true  | false => :undecided
+}
+
 pub fn Swipe.new(event: PointerEvent) -> Swipe {
   Swipe {
     pointer: event.id,
     start: Point { x: event.client_x, y: event.client_y },
-    intent: if event.touch or event.pen { :undecided } else { :drag },
+    intent: first_intent(event.touch or event.pen, @is_gliding),
   }
 }
 
