@@ -1,0 +1,70 @@
+// Tests of pressing again where one of a shared pair's buttons was.
+import test_tabs { BrowserTab, css, open_blank_tab, wait }
+import ./link
+import ./reading { changes }
+import ./shot
+
+with test_tabs
+
+const own = "#own-pair"
+const his_link = "/#{link.write(shot.portrait(50, 40, 3000), shot.portrait(50, 110, 3000))}"
+
+table Exit | address: Text            | button: Str {
+  close    | his_link                 | "Close"
+  refused  | his_link.first_bytes(30) | "Close"
+  adopt    | his_link                 | "Make this my pair"
+}
+
+fn open_with_her_pair(width: Int, height: Int, is_touch: Bool) -> BrowserTab {
+  tab = open_blank_tab()
+  if is_touch { tab.add_touch_screen() }
+  tab.resize(width, height)
+  tab.visit("/")
+  tab.click("Keep as A")
+  tab.type("Opening", "15")
+  tab.click("Keep as B")
+  tab
+}
+
+// Presses whatever is at a point of the window.
+fn press_at(tab: BrowserTab, x: F64, y: F64, is_touch: Bool) {
+  page = tab.bounding_box(css("main"))
+  if is_touch {
+    tab.finger_down(css("main"), x - page.x, y - page.y)
+    tab.finger_up()
+  } else {
+    tab.point_at(css("main"), x - page.x, y - page.y)
+    tab.pointer_down()
+    tab.pointer_up()
+  }
+}
+
+test "pressing again where a shared pair's button was leaves her pair alone, however late" {
+  set_time_limit(120s)
+  (width, height, is_touch) = each((1280, 720, false), (820, 1180, true), (390, 844, true))
+  exit = each(Exit.close, Exit.refused, Exit.adopt)
+  hers = if exit == :adopt { "F-number f/4 f/11" } else { "F-number f/2 f/8" }
+  tab = open_with_her_pair(width, height, is_touch)
+  for across in [0.05, 0.5, 0.95] {
+    tab.visit(exit.address)
+    button = tab.bounding_box(exit.button)
+    for pause in [1s, 5s, 1s] {
+      press_at(tab, button.x + across * button.width, button.y + button.height / 2.0, is_touch)
+      wait(pause)
+      expect tab.count(css("#shared-pair")) == 0 and changes(tab, own).first() == hers
+    }
+  }
+
+  tab.reload()
+  expect changes(tab, own).first() == hers
+
+  // A press that's aimed at one of her own buttons works the first time.
+  tab.visit(exit.address)
+  for button in [exit.button, "Swap A and B", "Clear my pair"] {
+    box = tab.bounding_box(button)
+    press_at(tab, box.x + box.width / 2.0, box.y + box.height / 2.0, is_touch)
+    if button == "Swap A and B" { expect changes(tab, own)[0] != hers }
+  }
+
+  expect tab.is_visible("A and B are missing.")
+}
