@@ -1,5 +1,5 @@
 // Tests of pressing again where one of a shared pair's buttons was.
-import test_tabs { BrowserTab, css, open_blank_tab, wait }
+import test_tabs { BoundingBox, BrowserTab, css, open_blank_tab, wait }
 import ./link
 import ./reading { changes }
 import ./shot
@@ -67,4 +67,49 @@ test "pressing again where a shared pair's button was leaves her pair alone, how
   }
 
   expect tab.is_visible("A and B are missing.")
+}
+
+// A second press is never quite on the first, and the browser gives a tap to a button nearby.
+fn with_slack(box: BoundingBox) -> BoundingBox {
+  BoundingBox {
+    x: box.x - 16.0,
+    y: box.y - 16.0,
+    width: box.width + 32.0,
+    height: box.height + 32.0,
+  }
+}
+
+// It's any control at all, since one that moved the page could bring another under a third press.
+test "no control comes near where a shared pair's button was, wherever the page is scrolled to" {
+  set_time_limit(120s)
+  (width, height) = each(
+    (280, 650),
+    (320, 600),
+    (390, 844),
+    (520, 900),
+    (667, 375),
+    (820, 1180),
+    (1280, 720),
+    (1920, 1080),
+  )
+  is_touch = width < 1000
+  tab = open_with_her_pair(width, height, is_touch)
+  for is_half_a_pair in [false, true] {
+    for exit in Exit.all {
+      for down in [0.0, 0.4, 0.8] {
+        if is_half_a_pair {
+          tab.click("Clear my pair")
+          tab.click("Keep as A")
+        }
+
+        tab.visit(exit.address)
+        tab.scroll_by(css("html"), 0.0, -down * F64(height - 100))
+        spot = tab.bounding_box(exit.button)
+        press_at(tab, spot.x + spot.width / 2.0, spot.y + spot.height / 2.0, is_touch)
+        expect tab.count(css("#shared-pair")) == 0
+        controls = tab.bounding_boxes(css("button, input, textarea, a, [role=slider]"))
+        expect controls.filter(control => control.overlaps(with_slack(spot))) == []
+      }
+    }
+  }
 }
