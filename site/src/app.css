@@ -10,6 +10,9 @@
   .picture figcaption { min-height: 3lh }
 }
 
+/* This fills even a tall window, so the page never has to scroll back when a shared pair closes. */
+.rest { min-height: 100vh }
+
 header { padding-top: 1.8rem }
 header p { margin: 0; font: italic 1.15rem/1.45 var(--font-heading); color: var(--handle) }
 footer { max-width: 36rem; margin: 3rem auto 0; color: var(--muted-foreground); font-size: 0.8rem; text-align: center }

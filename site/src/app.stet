@@ -28,12 +28,14 @@ view Page() {
       <Essay/>
     </div>
     <SharedPair/>
-    <OwnPair/>
-    <Quiz/>
-    <footer>
-      "This lens is ideal and thin, and the three things are flat. A real lens has flaws, "
-      "and diffraction softens its whole picture at the narrowest openings."
-    </footer>
+    <div class="rest">
+      <OwnPair/>
+      <Quiz/>
+      <footer>
+        "This lens is ideal and thin, and the three things are flat. A real lens has flaws, "
+        "and diffraction softens its whole picture at the narrowest openings."
+      </footer>
+    </div>
     <toasts.ToastList/>
   </main>
 }

@@ -1,4 +1,5 @@
 // Takes the reader from one part of the page to another.
+import browser
 import widgets/toasts
 import ./camera
 import ./kept
@@ -7,6 +8,13 @@ import ./shot { Shot }
 pub fn go_to(id: Str) {
   Window.focus(id)
   Window.scroll_to(id)
+}
+
+// Moves the focus, and keeps the page scrolled as it is, whatever is drawn or removed meanwhile.
+pub fn focus_in_place(id: Str) {
+  top = window.scroll_y.round().to_int_clamped()
+  Window.focus(id)
+  Window.scroll("html", 0, top)
 }
 
 // Sets the camera for a picture, and offers a way back to the element that has the id `home`.

@@ -55,8 +55,8 @@ action copy_link(a: Shot, b: Shot) {
 pub view OwnPair() {
   <section id="own-pair" tabindex="-1" aria-labelledby="own-pair-title">
     (in_a, in_b) = (kept.picture(:a), kept.picture(:b))
-    <header>
-      <h2 id="own-pair-title">"Your own pair"</h2>
+    <header><h2 id="own-pair-title">"Your own pair"</h2></header>
+    <div class="buttons">
       if in_a is some(a) and in_b is some(b) {
         <button class="primary" on.click={copy_link(a, b)}>
           <Icon name={icons.link}/>"Copy link"
@@ -66,7 +66,7 @@ pub view OwnPair() {
       if in_a is not none or in_b is not none {
         <button on.click={kept.clear()}><Icon name={icons.trash_2}/>"Clear my pair"</button>
       }
-    </header>
+    </div>
     <Address/>
     match (in_a, in_b) {
       (some(a), some(b)) => <ReaderPair
@@ -122,16 +122,18 @@ pub view SharedPair() {
     <section id="shared-pair" tabindex="-1" aria-labelledby="shared-pair-title">
       <header>
         <h2 id="shared-pair-title">"A shared pair"</h2>
-        <button
-          class="primary"
-          on.click={
-            kept.replace_with(a, b)
-            close_shared()
-          }
-        >
-          "Make this my pair"
-        </button>
-        <button on.click={close_shared()}>"Close"</button>
+        <div class="exits">
+          <button
+            class="primary"
+            on.click={
+              kept.replace_with(a, b)
+              close_shared(event)
+            }
+          >
+            "Make this my pair"
+          </button>
+          <button on.click={close_shared(event)}>"Close"</button>
+        </div>
       </header>
       <ReaderPair
         a={a}
@@ -143,13 +145,17 @@ pub view SharedPair() {
   } else if link.is_meant_for_a_pair(@text) {
     <section id="shared-pair" class="refused" tabindex="-1" aria-labelledby="refusal">
       <p id="refusal">"This link doesn't hold a pair that can be shown."</p>
-      <button on.click={close_shared()}>"Close"</button>
+      <button on.click={close_shared(event)}>"Close"</button>
     </section>
   }
 }
 
 // This replaces the link in the history, so that neither a reload nor Back opens it again.
-fn close_shared() {
+fn close_shared(click: PointerEvent) {
   router.replace(Href.on_this_site(router.url.cut('#').0) else "#")
-  jumps.go_to("own-pair")
+
+  // Her own pair takes this section's place. As long as the page doesn't scroll, that leaves its
+  // heading under the pointer, where a second press does nothing.
+  is_by_keyboard = click.click_count == 0
+  if is_by_keyboard { jumps.go_to("own-pair") } else { jumps.focus_in_place("own-pair") }
 }

@@ -91,6 +91,7 @@ test "no control comes near where a shared pair's button was, wherever the page 
     (820, 1180),
     (1280, 720),
     (1920, 1080),
+    (1024, 1900),
   )
   is_touch = width < 1000
   tab = open_with_her_pair(width, height, is_touch)
