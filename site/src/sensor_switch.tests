@@ -174,6 +174,26 @@ test "a walk that takes her back to full frame gives her the limit that she had 
   expect tab.is_checked(scale) and limits_on(tab, [:half]) == [13]
 }
 
+// At 1 m, the circles of the hollyhock, Mabel and the tree in this view are 16, 18 and 24 µm.
+test "the widest view is judged by her limit for full frame" {
+  tab = open_with_switch_on()
+  widest = css("#whole-view .photo")
+  tab.type("Focus", "6")
+  expect settings(tab).starts_with("1 m |")
+  for sensor in [Sensor.full, Sensor.crop, Sensor.half] {
+    choose(tab, sensor)
+    expect tab.name_of(widest)
+      == "A picture in which the hollyhock is sharp, Mabel is sharp, the tree is sharp"
+  }
+
+  set_limit(tab, 10)
+  expect tab.name_of(widest)
+    == "A picture in which the hollyhock is sharp, Mabel is sharp, the tree is blurred"
+  tab.click(scale)
+  expect tab.name_of(widest)
+    == "A picture in which the hollyhock is blurred, Mabel is blurred, the tree is blurred"
+}
+
 test "the switch is next to the other one, and works by keyboard" {
   tab = open_tab("/")
   tab.focus(same_size)
