@@ -156,6 +156,21 @@ pub fn Bench.limit_on(self, sensor: Sensor) -> BlurLimit {
   chosen.limit_on(sensor)
 }
 
+// The most that the camera can take in from where it stands, with as little blur as it can have.
+pub fn Bench.widest_view(self) -> Shot {
+  claim never panics
+  claim terminates
+  claim result.viewpoint == @shot.viewpoint and result.sensor == :full
+  claim result.lens == Lens { focal_length: 24, f_number: 220, focus: @shot.lens.focus }
+
+  // A thing in it is sharp just when it fits the limit that she'd get by choosing full frame.
+  claim @adjusted(:sensor, Int(Sensor.full)) is some(chosen) and every thing: Thing {
+    result.is_sharp(thing) == (result.blur(thing) <= chosen.shot.limit)
+  }
+
+  Shot { ..@shot, lens: Lens { ..@shot.lens, focal_length: 24, f_number: 220 }, sensor: :full }
+}
+
 // The bench once a control has this value, or none if the lens or the garden doesn't allow it.
 pub fn Bench.adjusted(self, control: Control, value: Int) -> Bench? {
   claim never panics
@@ -315,6 +330,12 @@ pub fn Bench.ready_to_walk(self, focal_length: PortraitLens) -> Bench {
   }
 
   start
+}
+
+// Trying another sensor never changes what's said of the widest view, which stays on full frame.
+pub proof fn no_sensor_changes_the_widest_view(bench: Bench, sensor: Sensor) {
+  claim bench.adjusted(:sensor, Int(sensor)) is some(after)
+    and after.widest_view() == bench.widest_view()
 }
 
 pub proof fn a_control_takes_the_value_that_it_has(bench: Bench, control: Control) {

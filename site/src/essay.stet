@@ -1,6 +1,5 @@
 // The essay. Each part ends in buttons that work the reader's camera.
 import ./camera
-import ./optics { Lens }
 import ./photo { Photo }
 import ./scene { Thing }
 import ./shot { Shot }
@@ -85,11 +84,7 @@ view Limit() {
 }
 
 view Zoom() {
-  live widest = Shot {
-    ..camera.current,
-    lens: Lens { ..camera.current.lens, focal_length: 24, f_number: 220 },
-    sensor: :full,
-  }
+  live widest = camera.setup.widest_view()
 
   <section>
     <h2>"Zoom, and stand still"</h2>
