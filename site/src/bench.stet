@@ -168,7 +168,8 @@ pub fn Bench.widest_view(self) -> Shot {
     result.is_sharp(thing) == (result.blur(thing) <= chosen.shot.limit)
   }
 
-  Shot { ..@shot, lens: Lens { ..@shot.lens, focal_length: 24, f_number: 220 }, sensor: :full }
+  lens = Lens { ..@shot.lens, focal_length: 24, f_number: 220 }
+  Shot { lens, viewpoint: @shot.viewpoint, sensor: :full, limit: @limit_on(:full) }
 }
 
 // The bench once a control has this value, or none if the lens or the garden doesn't allow it.
