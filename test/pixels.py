@@ -64,19 +64,28 @@ class Tab:
             await new Promise(requestAnimationFrame)
         """)
 
-    def middles(self, selector):
-        """The color on the screen in the middle of each element."""
+    def force_colors(self, theme):
+        features = {"forced-colors": "active", "prefers-color-scheme": theme}
+        self.call("Emulation.setEmulatedMedia", features=[dict(name=k, value=v) for k, v in features.items()])
+
+    def look(self, selector, area):
+        """The colors on the screen in an area of each element, which is worked out from its box."""
         png = self.call("Page.captureScreenshot")["data"]
-        return self.run(f"""
+        areas = self.run(f"""
             const bytes = Uint8Array.from(atob('{png}'), c => c.charCodeAt(0))
             const image = await createImageBitmap(new Blob([bytes]))
             const canvas = new OffscreenCanvas(image.width, image.height).getContext('2d')
             canvas.drawImage(image, 0, 0)
             return [...document.querySelectorAll('{selector}')].map(element => {{
                 const {{ x, y, width, height }} = element.getBoundingClientRect()
-                return [...canvas.getImageData(x + width / 2, y + height / 2, 1, 1).data.slice(0, 3)]
+                return [...canvas.getImageData({area}).data]
             }})
         """)
+        return [[data[at:at + 3] for at in range(0, len(data), 4)] for data in areas]
+
+    def middles(self, selector):
+        """The color on the screen in the middle of each element."""
+        return [color for [color] in self.look(selector, "x + width / 2, y + height / 2, 1, 1")]
 
 
 class QuietFiles(http.server.SimpleHTTPRequestHandler):
@@ -157,8 +166,33 @@ def link_that_cannot_be_copied(tab):
         yield f"In the shared pair and her own, Mabel's faces are {colors}."
 
 
+def stands_out(color, behind):
+    """Whether two colors have the contrast that WCAG asks of a drawing, which is 3 to 1."""
+    def luminance(rgb):
+        linear = [c / 255 / 12.92 if c <= 10 else ((c / 255 + 0.055) / 1.055) ** 2.4 for c in rgb]
+        return 0.2126 * linear[0] + 0.7152 * linear[1] + 0.0722 * linear[2]
+
+    darker, lighter = sorted([luminance(color), luminance(behind)])
+    return lighter + 0.05 >= 3 * (darker + 0.05)
+
+
+def rings_in_forced_colors(tab):
+    def gauges(visibility):
+        tab.run(f"for (const ring of document.querySelectorAll('.ring')) ring.style.visibility = '{visibility}'")
+        return tab.look(".readout svg", "x, y, width, height")
+
+    for theme in ["light", "dark"]:
+        tab.force_colors(theme)
+        for name, drawn, bare in zip(["tree", "subject", "flower"], gauges("visible"), gauges("hidden"), strict=True):
+            count = sum(map(stands_out, drawn, bare))
+            if count < 15:  # That's about half the length of its dashes.
+                yield f"In {theme} forced colors, {count} pixels of the {name}'s ring stand out."
+
+
 faults = []
-for check in [close_up, range_of_the_camera, all_sayings_at_once, link_that_cannot_be_copied]:
+for check in [
+    close_up, range_of_the_camera, all_sayings_at_once, link_that_cannot_be_copied, rings_in_forced_colors,
+]:
     with open_tab() as tab:
         faults += check(tab)
 sys.exit("\n".join(faults) or None)
