@@ -189,9 +189,32 @@ def rings_in_forced_colors(tab):
                 yield f"In {theme} forced colors, {count} pixels of the {name}'s ring stand out."
 
 
+def lines_in_forced_colors(tab):
+    """Forced colors replace the page's background, and leave a drawing's colors. So a drawing needs
+    either a background of its own, or lines that follow the theme."""
+    for button in ["Keep as A", "Keep as B", "True"]:
+        tab.press(button)
+    for theme in ["light", "dark"]:
+        tab.force_colors(theme)
+        page, lines = tab.run("""
+            const rgb = color => color.match(/[0-9.]+/g).slice(0, 3).map(Number)
+            const bare = [...document.querySelectorAll('svg:not(.artwork)')]
+                .filter(svg => getComputedStyle(svg).background.startsWith('rgba(0, 0, 0, 0) none'))
+            const lines = bare.flatMap(svg => [...svg.querySelectorAll('*')])
+                .map(shape => [shape.classList[0] ?? shape.tagName, getComputedStyle(shape).stroke])
+                .filter(([_, stroke]) => stroke != 'none')
+            const page = getComputedStyle(document.body).backgroundColor
+            return [rgb(page), lines.map(([name, stroke]) => [name, rgb(stroke)])]
+        """)
+        assert "ring" in dict(lines)
+        if faint := {name for name, color in lines if not stands_out(color, page)}:
+            yield f"In {theme} forced colors, these lines are too faint: {', '.join(sorted(faint))}."
+
+
 faults = []
 for check in [
-    close_up, range_of_the_camera, all_sayings_at_once, link_that_cannot_be_copied, rings_in_forced_colors,
+    close_up, range_of_the_camera, all_sayings_at_once, link_that_cannot_be_copied,
+    rings_in_forced_colors, lines_in_forced_colors,
 ]:
     with open_tab() as tab:
         faults += check(tab)
