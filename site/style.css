@@ -34,3 +34,8 @@ h1, h2, h3 { font-family: var(--font-heading); font-weight: 500; letter-spacing:
 /* Whether a saying comes true. */
 .holds { color: var(--sharp) }
 .fails { color: #ff9d8a }
+
+/* A chosen tab has the theme's highlight behind it, and its mark has to follow. */
+@media (forced-colors: active) {
+  .holds, .fails { color: inherit }
+}

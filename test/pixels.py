@@ -67,6 +67,7 @@ class Tab:
     def force_colors(self, theme):
         features = {"forced-colors": "active", "prefers-color-scheme": theme}
         self.call("Emulation.setEmulatedMedia", features=[dict(name=k, value=v) for k, v in features.items()])
+        self.run("await Promise.allSettled(document.getAnimations().map(fade => fade.finished))")
 
     def look(self, selector, area):
         """The colors on the screen in an area of each element, which is worked out from its box."""
@@ -196,18 +197,21 @@ def lines_in_forced_colors(tab):
         tab.press(button)
     for theme in ["light", "dark"]:
         tab.force_colors(theme)
-        page, lines = tab.run("""
-            const rgb = color => color.match(/[0-9.]+/g).slice(0, 3).map(Number)
-            const bare = [...document.querySelectorAll('svg:not(.artwork)')]
+        lines = tab.run("""
+            const numbers = color => color.match(/[0-9.]+/g).map(Number)
+            const behind = element => {
+                const [r, g, b, opacity] = numbers(getComputedStyle(element).backgroundColor)
+                return opacity === 0 ? behind(element.parentElement) : [r, g, b]
+            }
+            return [...document.querySelectorAll('svg:not(.artwork)')]
                 .filter(svg => getComputedStyle(svg).background.startsWith('rgba(0, 0, 0, 0) none'))
-            const lines = bare.flatMap(svg => [...svg.querySelectorAll('*')])
-                .map(shape => [shape.classList[0] ?? shape.tagName, getComputedStyle(shape).stroke])
+                .flatMap(svg => [...svg.querySelectorAll('*')])
+                .map(shape => [shape, getComputedStyle(shape).stroke])
                 .filter(([_, stroke]) => stroke != 'none')
-            const page = getComputedStyle(document.body).backgroundColor
-            return [rgb(page), lines.map(([name, stroke]) => [name, rgb(stroke)])]
+                .map(([shape, stroke]) => [shape.classList[0] ?? shape.tagName, numbers(stroke), behind(shape)])
         """)
-        assert "ring" in dict(lines)
-        if faint := {name for name, color in lines if not stands_out(color, page)}:
+        assert "ring" in [name for name, _, _ in lines]
+        if faint := {name for name, color, behind in lines if not stands_out(color, behind)}:
             yield f"In {theme} forced colors, these lines are too faint: {', '.join(sorted(faint))}."
 
 

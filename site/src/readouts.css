@@ -21,3 +21,8 @@ small span { white-space: nowrap }
   .readout { flex-direction: column; gap: 0.1rem; padding: 0.5rem 0.3rem; text-align: center }
   b { display: block }
 }
+
+/* The panel behind a gauge is then the theme's color. */
+@media (forced-colors: active) {
+  .ring { stroke: CanvasText; stroke-width: 2.5 }
+}

@@ -4,3 +4,8 @@ circle { fill: var(--thing) }
 .band { fill: var(--sharp); fill-opacity: 0.45 }
 .focus { stroke: var(--handle); stroke-width: 0.8 }
 .camera { fill: var(--handle) }
+
+@media (forced-colors: active) {
+  .track, .focus { stroke: CanvasText }
+  .camera { fill: CanvasText }
+}
