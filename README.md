@@ -13,13 +13,6 @@ It's written in Stet, whose pages are experimental, and it has only been tried i
     stet test --thorough --scripts      # needs Chromium and Python 3
     stet release                        # writes the site to site/dist
 
-## Open questions
-
-Both are about "Scale the limit with the sensor".
-
-- **Should a walk that starts over scale the limit?** It puts the camera on full frame, and keeps her limit. While the switch is on, that's taken as a change of sensor, so 15 µm on half size becomes 30 µm. If it kept the 15, she'd be back on full frame without the limit that she had there.
-- **Should the "Blur limit" slider go further?** It still runs from 5 to 100 µm, as do links and saved pictures. So 60 µm on half size is 100 µm on full frame, and not 120. It's 60 again when she comes back.
-
 ## The rules that it keeps
 
 The proofs cover what's worked out. That the page draws those answers, and that each slider, handle, switch and button asks for the right change, is only tested.
@@ -28,7 +21,9 @@ The proofs cover what's worked out. That the page draws those answers, and that 
 - Proved: the label follows the thin-lens formula exactly, for each thing at its own distance. So do the sentence that names what's sharp and each picture's description. A circle's width is rounded up to whole microns, and the label never contradicts that number. Whatever is focused on is sharp.
 - Proved: the sharp zone's ends are the formula's, rounded inward to whole millimeters, and a thing is in the zone just when it's sharp. The depth of field is taken between those rounded ends. It's never more than the true depth, and is short of it by less than 2 mm. Where the rounded ends meet, it reads "under 2 mm", which is then true. It never reads as zero.
 - Only tested: that the formula agrees with a traced ray.
-- The essay's widest view is always on full frame, but it's described by the limit that's showing, even one that's been scaled to a smaller sensor.
+
+**The widest view calls a thing sharp exactly when its circle is within her limit for full frame.**
+- Proved: that view is on full frame, at 24 mm and f/22, with her focus and from her spot. It's judged by the limit that she'd get by choosing full frame, which is the one that's showing unless it's being scaled. No choice of sensor changes it.
 
 **Each comparison lists every setting that differs between its two pictures.**
 - Proved: a setting has a row exactly when its values differ, however slightly, and the rest are listed as constant. So two pictures that differ at all have at least one row. A row's two cells never read alike.
@@ -51,6 +46,18 @@ The proofs cover what's worked out. That the page draws those answers, and that 
 - It outlasts a reload, "Reset the camera" and "Clear my answers". There's no undo.
 - During one of the essay's moves, she keeps the picture that it will end on, and the move goes on.
 - All of this is only tested.
+
+**Pressing again where "Close" or a shared pair's "Make this my pair" was never changes her own pair.**
+- Those buttons are in their section's top row. Her own pair takes its place without the page scrolling, and has only its heading in that row. So there's no timer, and "Swap A and B" and "Clear my pair" take one press. Closing by keyboard scrolls her pair to the top.
+- Only tested: by mouse and finger, on nine screens and at three scroll positions, no control comes within 16 pixels of where the button was.
+- This doesn't cover "Try B on your camera", which jumps to the top of the page. In a wide window, if it's pressed level with "Keep as A", that button can come under the pointer.
+
+**Scrolling with a finger never changes the camera.**
+- A swipe is judged once, when the finger is more than 15 pixels from where it landed. If it has gone farther up or down than sideways, it scrolls. Otherwise it drags its slider or handle, and doesn't scroll. Nothing changes until then, and one of the essay's moves plays on. A pen counts as a finger.
+- A finger that lifts sooner sets a slider where it landed, or nudges a handle if it went sideways.
+- A swipe from the opening's knob, or the small margin round it, drags it whichever way it goes.
+- A finger that lands while the page is still gliding from a swipe moves no slider or handle, not even that knob.
+- All of this is only tested, with touch emulated in Chromium, and not on a real phone.
 
 **Changing focal length from a fixed position never changes which things overlap.**
 - Proved: the overlaps that are worked out are those of the outlines as the lens projects them, and the caption's words name just those. Any two shots from one position get the same words. The focal length control moves nothing, unless "Keep Mabel the same size" is on, when it walks the camera on purpose.
@@ -86,7 +93,7 @@ The proofs cover what's worked out. That the page draws those answers, and that 
 - The functions behind these rules are proved to return, with no panic or endless loop, as long as memory and time don't run out. That isn't proved of the notches, the five figures or the rest of the page, where some indexes and sums are checked at run time.
 - The proofs take the things' outlines, the sensors' widths and the first portrait's f/2 as given.
 - Page tests read back the labels, figures, rays, outlines and maps. For all 16 pairs they read every value in the table, and check both pictures against it. They also try dragging, keys, interrupted gestures and a phone's screen, and that Tab keeps the camera's and the essay's controls in sight.
-- Only test/pixels.py sees what Chromium paints. It looks for Mabel's face in the middle of the picture, across the camera's range, in each saying's first pair, and in a reader's own and shared pairs. It also tries a clipboard that refuses.
+- Only test/pixels.py sees what Chromium paints. It looks for Mabel's face in the middle of the picture, across the camera's range, in each saying's first pair, and in a reader's own and shared pairs. It also tries a clipboard that refuses, and checks that the limit's rings, and other lines that are drawn straight on the page, stand out in light and dark forced colors.
 - The sayings' verdicts and the saved answers are only tested. The verdicts are computed from their shots, and compared with figures that were worked out separately. None depends on how the zone is rounded.
 
 ## What was decided
@@ -110,12 +117,13 @@ It's all in site/src, with each file's tests and styles beside it.
 |-|-|
 | The rules | optics, outline, shot, scaling, bench, notches, comparison, measure, figures, link, words, numerals |
 | The content | scene, lights, artwork, sayings, essay |
-| The state | camera, with the current drag in handles, the answers in quiz and the reader's pair in kept |
+| The state | camera, with the current drag in handles, told from a scroll by swipe, the answers in quiz and the reader's pair in kept |
 | The views | app, photo, ray_diagram (laid out by rays), garden, readouts, controls, pair, own_pair, zone_strip, with jumps to go between them |
 
 It uses Stet's look, data table, tabs, toasts and icons. It leaves out these parts:
 - dialog, since a saying opens in place, where it can be read beside the others.
 - extra/zoomable, since enlarging one picture of a pair would change what looks sharp.
+- extra/gestures, which pans and zooms a surface that never scrolls, where these drawings have to.
 - extra/diff_view, which compares texts, where these comparisons are rows of settings.
 - extra/panes, since the drawings have fixed proportions and are sized to the window.
 - a toast for "Keep as A" and "Keep as B", since it would cover the controls that she needs for the next picture. The notice is beside the buttons, and next in Tab's order.
