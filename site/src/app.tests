@@ -1,5 +1,6 @@
 import test_tabs { BrowserTab, css, open_tab }
-import ./reading { number, numbers }
+import ./reading { caption, number, numbers }
+import ./steps { drag_in, say }
 
 with test_tabs
 
@@ -23,7 +24,7 @@ test "the picture scales and blurs each thing by its own distance" {
 test "the page fits a phone, with a saying open" {
   tab = open_tab("/")
   tab.resize(each(320, 390), 800)
-  tab.click(css("#saying-big_sensor button", text: "True"))
+  say(tab, :big_sensor, "True")
   expect not tab.overflows_horizontally(css("html"))
 }
 
@@ -82,8 +83,8 @@ test "the longest caption takes no more room than the first" {
   tab = open_tab("/")
   tab.resize(width, height)
   before = tab.bounding_box(css("#picture")).height
-  reading.drag(tab, "#garden", (128.0, 150.0), (600.0, 150.0))
-  expect reading.caption(tab).ends_with("overlaps the tree, and Mabel overlaps the tree.")
+  drag_in(tab, "#garden", (128.0, 150.0), (600.0, 150.0))
+  expect caption(tab).ends_with("overlaps the tree, and Mabel overlaps the tree.")
   expect tab.bounding_box(css("#picture")).height == before
 }
 

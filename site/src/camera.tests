@@ -1,9 +1,9 @@
 import test_tabs { BrowserTab, css, open_tab, wait }
-import ./reading { distances, settings }
+import ./names { same_size }
+import ./reading { distances, figure, settings }
+import ./steps { drag_in, say }
 
 with test_tabs
-
-const same_size = "Keep Mabel the same size as I walk"
 
 // The longest move takes two seconds, and starts and ends on a frame.
 const long_enough = 3s
@@ -62,13 +62,13 @@ test "where the essay's buttons leave the camera doesn't depend on their pace" (
 test "a move that the reader has stopped isn't finished, even by the essay's next button" {
   set_time_limit(120s)
   tab = open_slow_tab()
-  tab.click(css("#saying-big_sensor button", text: "True"))
+  say(tab, :big_sensor, "True")
   tab.click("Narrow to f/22")
   wait(600ms)
-  expect 2.0 < reading.figure(tab.texts(css(".slider b"))[1]) < 22.0
+  expect 2.0 < figure(tab.texts(css(".slider b"))[1]) < 22.0
   match each(0..7) {
     0 => tab.type("Blur limit", "0")
-    1 => reading.drag(tab, "#garden", (128.0, 150.0), (240.0, 150.0))
+    1 => drag_in(tab, "#garden", (128.0, 150.0), (240.0, 150.0))
     2 => tab.press_in("The photographer", "right")
     3 => tab.click(same_size)
     4 => tab.click("Reset the camera")

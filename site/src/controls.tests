@@ -1,10 +1,9 @@
 import test_tabs { BrowserTab, css, open_tab, wait }
-import ./reading { caption, labels, number, numbers, settings }
+import ./names { first_portrait, same_size }
+import ./reading { caption, figure, labels, number, numbers, settings }
 import ./scene { Thing }
 
 with test_tabs
-
-const same_size = "Keep Mabel the same size as I walk"
 
 // A slider's value is the number of its notch, counting from 0.
 test "moving the focus changes which thing is sharp" {
@@ -103,7 +102,7 @@ test "the switch ties the lens to the walk, until the focus is moved or the came
   tab.click(same_size)
   expect labels(tab) == "blurred sharp blurred"
   tab.click("Reset the camera")
-  expect settings(tab) == "3 m | f/2 | 30 µm | 3 m | 100 mm | Full frame"
+  expect settings(tab) == first_portrait
   expect not tab.is_checked(same_size)
 }
 
@@ -130,7 +129,7 @@ test "a slider that's left between two notches steps to the one on either side" 
   tab.click("Narrow to f/22")
   wait(850ms)
   tab.click(same_size)  // This stops the opening just short of f/22.
-  expect 20.0 < reading.figure(tab.texts(css(".slider b"))[1]) < 22.0
+  expect 20.0 < figure(tab.texts(css(".slider b"))[1]) < 22.0
   (key, f_stop, notch) = each(("right", "f/22", "24"), ("left", "f/20", "23"))
   tab.press_in("Opening", key)
   expect settings(tab) == "3 m | {f_stop} | 30 µm | 3 m | 100 mm | Full frame"

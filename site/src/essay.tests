@@ -1,13 +1,9 @@
 import test_tabs { BrowserTab, css, open_tab, wait }
+import ./names { same_size, sliders }
 import ./reading { distances, labels, number, numbers, settings }
+import ./steps { drag_in, watch }
 
 with test_tabs
-
-fn watch(tab: BrowserTab, button: Str) {
-  tab.set_frame_rate(10)
-  tab.click(button)
-  wait(2500ms)
-}
 
 test "each focus button makes its own thing sharp" {
   tab = open_tab("/")
@@ -121,7 +117,7 @@ test "a walk starts over if a smaller sensor has spoiled the framing" {
 
 test "a walk starts over if the tree has been moved" {
   tab = open_tab("/")
-  reading.drag(tab, "#garden", (128.0, 150.0), (436.0, 150.0))
+  drag_in(tab, "#garden", (128.0, 150.0), (436.0, 150.0))
   expect tab.is_visible("247 µm circle, 3.5 m away")
   watch(tab, "Walk back to 6 m")
   expect settings(tab) == "6 m | f/2 | 30 µm | 6 m | 200 mm | Full frame"
@@ -153,7 +149,7 @@ test "a walk that needn't start over keeps the reader's f-number" {
 test "a walk frames Mabel as the first portrait does, whichever slider was moved before" {
   set_time_limit(120s)
   tab = open_tab("/")
-  slider = each("Focus", "Opening", "Blur limit", "Distance to Mabel", "Focal length", "Sensor")
+  slider = sliders[each(0..sliders.size)]
   for (button, distance) in [("Walk in to", "1.5 m"), ("Walk back to", "6 m")] {
     tab.type(slider, "1")
     watch(tab, "{button} {distance}")
@@ -227,7 +223,7 @@ test "a focus button that's pressed during a walk finds its thing from the walk'
   expect settings(tab) == "12 m | f/2 | 30 µm | 6 m | 200 mm | Full frame"
   expect tab.texts(css(".readout"))[..2]
     == ["Tree sharp 0 µm circle, 12 m away", "Mabel blurred 1,695 µm circle, 6 m away"]
-  expect not tab.is_checked("Keep Mabel the same size as I walk")
+  expect not tab.is_checked(same_size)
 }
 
 test "a slider, the switch or the reset button stops a walk that's under way" {
@@ -236,7 +232,7 @@ test "a slider, the switch or the reset button stops a walk that's under way" {
   wait(500ms)
   match each(0..3) {
     0 => tab.type("Blur limit", "0")
-    1 => tab.click("Keep Mabel the same size as I walk")
+    1 => tab.click(same_size)
     else => tab.click("Reset the camera")
   }
 

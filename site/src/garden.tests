@@ -1,5 +1,6 @@
 import test_tabs { css, open_tab }
 import ./reading { distances, labels, number, numbers, settings }
+import ./steps { drag_in }
 
 with test_tabs
 
@@ -58,17 +59,17 @@ test "a zone that's too thin to measure is under 2 mm deep, and a thicker one ha
 
 test "the focus can be dragged to the tree, and the tree dragged out of it" {
   tab = open_tab("/")
-  reading.drag(tab, "#garden", (464.0, 16.0), (128.0, 16.0))
+  drag_in(tab, "#garden", (464.0, 16.0), (128.0, 16.0))
   expect labels(tab) == "sharp blurred blurred"
-  reading.drag(tab, "#garden", (128.0, 150.0), (240.0, 150.0))
+  drag_in(tab, "#garden", (128.0, 150.0), (240.0, 150.0))
   expect tab.texts(css(".readout.thing-tree")) == ["Tree blurred 161 µm circle, 7 m away"]
 }
 
 test "Mabel can be dragged back from beside the hollyhock" {
   tab = open_tab("/")
-  reading.drag(tab, "#garden", (464.0, 101.0), (600.0, 101.0))
+  drag_in(tab, "#garden", (464.0, 101.0), (600.0, 101.0))
   expect distances(tab) == [9.0, 2.4, 2.3]
-  reading.drag(tab, "#garden", (497.6, 101.0), (464.0, 101.0))
+  drag_in(tab, "#garden", (497.6, 101.0), (464.0, 101.0))
   expect distances(tab) == [9.0, 3.0, 2.3]
 }
 
@@ -76,14 +77,14 @@ test "a drag moves the thing that's seen under the pointer, however near the oth
   set_time_limit(120s)
   gap = each(0.2, 0.3, 0.6)
   tab = open_tab("/")
-  reading.drag(tab, "#garden", (503.0, 127.0), (464.0 + 56.0 * gap, 127.0))
-  reading.drag(tab, "#garden", (128.0, 150.0), (464.0 - 56.0 * gap, 150.0))
+  drag_in(tab, "#garden", (503.0, 127.0), (464.0 + 56.0 * gap, 127.0))
+  drag_in(tab, "#garden", (128.0, 150.0), (464.0 - 56.0 * gap, 150.0))
 
   // These heights are those of the tree's crown, Mabel's beret and the lowest bloom.
   taken = each(0..3)
   places = [(3.0 + gap, 101.0), (3.0, 101.0), (3.0 - gap, 127.0)]
   (x, y) = (632.0 - 56.0 * places[taken].0, places[taken].1)
-  reading.drag(tab, "#garden", (x, y), (x - 5.6, y))
+  drag_in(tab, "#garden", (x, y), (x - 5.6, y))
   for i, distance in distances(tab) {
     expect (distance - places[i].0).is_near(if i == taken { 0.1 } else { 0.0 }, 1e-9)
   }
@@ -91,8 +92,8 @@ test "a drag moves the thing that's seen under the pointer, however near the oth
 
 test "a thin thing can be taken from just beside it" {
   tab = open_tab("/")
-  reading.drag(tab, "#garden", (518.0, 180.0), (574.0, 180.0))
-  reading.drag(tab, "#garden", (180.0, 180.0), (236.0, 180.0))
+  drag_in(tab, "#garden", (518.0, 180.0), (574.0, 180.0))
+  drag_in(tab, "#garden", (180.0, 180.0), (236.0, 180.0))
   expect distances(tab) == [8.0, 3.0, 1.3]
 }
 
@@ -128,13 +129,13 @@ test "the ruler counts meters from the camera" {
 
 test "a tree that's brought right up to Mabel goes behind the hollyhock too" {
   tab = open_tab("/")
-  reading.drag(tab, "#garden", (128.0, 150.0), (600.0, 150.0))
+  drag_in(tab, "#garden", (128.0, 150.0), (600.0, 150.0))
   expect tab.has_text(css("#picture"), "the hollyhock overlaps the tree")
 }
 
 test "no zoom changes the caption, even when all three things overlap" {
   tab = open_tab("/")
-  reading.drag(tab, "#garden", (128.0, 150.0), (600.0, 150.0))
+  drag_in(tab, "#garden", (128.0, 150.0), (600.0, 150.0))
   for focal_length in 24..=200 by 16 {
     tab.type("Focal length", "{focal_length - 24}")
     expect settings(tab) == "3 m | f/2 | 30 µm | 3 m | {focal_length} mm | Full frame"

@@ -1,9 +1,9 @@
 import test_tabs { BrowserTab, css, open_blank_tab, open_tab, wait }
-import ./reading { changes, findings, set_lens, settings }
+import ./names { own, same_size }
+import ./reading { changes, distances, findings, number, numbers, settings }
+import ./steps { say, set_lens }
 
 with test_tabs
-
-const own = "#own-pair"
 
 // Her 85 mm at f/1.8 and his 135 mm at f/2.8, from the same spot.
 pub fn keep_from_one_spot(tab: BrowserTab) {
@@ -37,7 +37,7 @@ pub fn expect_one_spot(tab: BrowserTab, section: Str) {
 pub fn keep_with_one_framing(tab: BrowserTab) {
   set_lens(tab, 85, 1.8)
   tab.click("Keep as A")
-  tab.click("Keep Mabel the same size as I walk")
+  tab.click(same_size)
   set_lens(tab, 135, 2.8)
   tab.click("Keep as B")
 }
@@ -82,7 +82,7 @@ test "two lenses are compared from one spot" {
   // Each picture is painted with its own lens.
   for (place, view_width) in [(1, 36.0 * 2915.0 / 85.0), (2, 764.0)] {
     layer = "{own} figure:nth-child({place}) .layer-subject .paint"
-    expect reading.numbers(tab, layer, "transform")[0].is_near(600.0 / view_width, 1e-6)
+    expect numbers(tab, layer, "transform")[0].is_near(600.0 / view_width, 1e-6)
   }
 }
 
@@ -184,7 +184,7 @@ test "the buttons fit under the sliders on a laptop's screen" {
 test "her pair outlasts her answers" {
   tab = open_tab("/")
   keep_from_one_spot(tab)
-  tab.click(css("#saying-thirds button", text: "True"))
+  say(tab, :thirds, "True")
   tab.click("Clear my answers")
   tab.reload()
   expect_one_spot(tab, own)
@@ -237,12 +237,12 @@ test "both strips make room for a tree at the far end of the garden" {
   tab.type("Distance to Mabel", "59")
   for _ in 0..10 { tab.press_in("Light from the tree", "left") }
   tab.click("Keep as B")
-  expect reading.distances(tab)[..2] == [14.0, 7.0]
+  expect distances(tab)[..2] == [14.0, 7.0]
 
   // A meter is now 27 units, leftward from the camera at 384.
   for (place, thing, meters) in [(1, "tree", 9.0), (2, "tree", 14.0), (2, "subject", 7.0)] {
     dot = "{own} figure:nth-child({place}) .strip .thing-{thing}"
-    expect reading.number(tab, dot, "cx").is_near(384.0 - 27.0 * meters, 1e-6)
+    expect number(tab, dot, "cx").is_near(384.0 - 27.0 * meters, 1e-6)
   }
 }
 
@@ -259,7 +259,7 @@ test "a saying's pair replaces hers" {
   tab = open_tab("/")
   keep_from_one_spot(tab)
   camera = settings(tab)
-  tab.click(css("#saying-long_lens button", text: "True"))
+  say(tab, :long_lens, "True")
   tab.click("Same framing and f-number")
   tab.click("Make this my pair")
   expect tab.texts(css("{own} .constants li")).has("View's width at Mabel: 1.044 m")
@@ -280,7 +280,7 @@ test "each of the sayings' pairs lists the same settings once it's hers" {
   saying = Saying.all[each(0..Saying.all.size)]
   card = "#saying-{saying.name}"
   tab = open_tab("/")
-  tab.click(css("{card} button", text: "True"))
+  say(tab, saying, "True")
   for place in 1..=saying.trials().size {
     tab.click(css("[role=tab]:nth-child({place})"))
     tab.click("Make this my pair")

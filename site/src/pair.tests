@@ -1,6 +1,8 @@
 import test_tabs { BrowserTab, css, open_tab }
-import ./reading { blur_circle, figure, number, numbers }
+import ./reading { figure, number, numbers }
 import ./sayings { Saying }
+import ./steps { say }
+import ./textbook { blur_circle }
 
 with test_tabs
 
@@ -116,7 +118,7 @@ test "every pair lists all ten settings of both pictures, and is painted with th
   set_time_limit(120s)
   saying = Saying.all[each(0..Saying.all.size)]
   tab = open_tab("/")
-  tab.click(css("#saying-{saying.name} .choices button", text: "True"))
+  say(tab, saying, "True")
   lines = pictures(saying)
   expect tab.count(css("[role=tab]")) == lines.size / 2
   for index in 0..lines.size / 2 {

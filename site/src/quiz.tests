@@ -1,11 +1,8 @@
 import test_tabs { BrowserTab, css, open_tab, wait }
 import ./reading { number, numbers, settings }
+import ./steps { say }
 
 with test_tabs
-
-fn say(tab: BrowserTab, saying: Saying, answer: Str) {
-  tab.click(css("#saying-{saying.name} .choices button", text: answer))
-}
 
 test "a saying opens once it's judged, and the first answer stands" {
   tab = open_tab("/")

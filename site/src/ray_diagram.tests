@@ -1,5 +1,6 @@
 import test_tabs { css, open_tab }
 import ./reading { labels, number, numbers, settings }
+import ./steps { drag_in }
 
 with test_tabs
 
@@ -21,24 +22,24 @@ test "the opening, the lens and the subject can each be dragged" {
   tab = open_tab("/")
 
   // Half the drawn radius is a quarter of the opening.
-  reading.drag(tab, "#rays", (255.0, 215.0), (255.0, 188.5))
-  reading.drag(tab, "#rays", (270.0, 18.0), (100.0, 18.0))
+  drag_in(tab, "#rays", (255.0, 215.0), (255.0, 188.5))
+  drag_in(tab, "#rays", (270.0, 18.0), (100.0, 18.0))
   expect settings(tab) == "3 m | f/8 | 30 µm | 3 m | 200 mm | Full frame"
   expect tab.is_visible("25 mm opening")
-  reading.drag(tab, "#rays", (73.0, 146.0), (300.0, 146.0))
+  drag_in(tab, "#rays", (73.0, 146.0), (300.0, 146.0))
   expect settings(tab) == "3 m | f/8 | 30 µm | 2.4 m | 200 mm | Full frame"
   expect labels(tab) == "blurred blurred blurred"
 }
 
 test "the opening stays narrow when its handle is dragged past the middle of the lens" {
   tab = open_tab("/")
-  reading.drag(tab, "#rays", (255.0, 215.0), (255.0, 90.0))
+  drag_in(tab, "#rays", (255.0, 215.0), (255.0, 90.0))
   expect settings(tab) == "3 m | f/22 | 30 µm | 3 m | 100 mm | Full frame"
 }
 
 test "a handle stays put once it's let go, or the touch is interrupted" {
   tab = open_tab("/")
-  reading.drag(tab, "#rays", (255.0, 18.0), (255.0, 18.0))
+  drag_in(tab, "#rays", (255.0, 18.0), (255.0, 18.0))
   tab.point_at(css("#rays"), 220.0, 18.0)
   tab.finger_down(css("#rays"), 255.0, 215.0)
   tab.finger_move(css("#rays"), 255.0, 188.5)

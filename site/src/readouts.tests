@@ -1,6 +1,8 @@
 import random
 import test_tabs { BrowserTab, css, open_tab }
-import ./reading { blur_circle, figure }
+import ./names { sliders }
+import ./reading { figure }
+import ./textbook { blur_circle }
 
 with test_tabs
 
@@ -31,7 +33,7 @@ test "the labels agree with the sliders, wherever a reader puts them" {
   tab = open_tab("/")
   var rng = random.new(1), seen = Set<(Text, Bool)>()
   for _ in 0..8 {
-    for label in ["Focus", "Opening", "Blur limit", "Distance to Mabel", "Focal length", "Sensor"] {
+    for label in sliders {
       last = tab.attribute(label, "max")?.to_int() else panic("{label} has no last notch")
       tab.type(label, "{rng.below(last + 1)}")
       for (name, phrase) in [

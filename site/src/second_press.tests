@@ -1,12 +1,12 @@
 // Tests of pressing again where one of a shared pair's buttons was.
 import test_tabs { BoundingBox, BrowserTab, css, open_blank_tab, wait }
 import ./link
+import ./names { own, shared }
 import ./reading { changes }
 import ./shot
 
 with test_tabs
 
-const own = "#own-pair"
 const his_link = "/#{link.write(shot.portrait(50, 40, 3000), shot.portrait(50, 110, 3000))}"
 
 table Exit | address: Text            | button: Str {
@@ -51,7 +51,7 @@ test "pressing again where a shared pair's button was leaves her pair alone, how
     for pause in [1s, 5s, 1s] {
       press_at(tab, button.x + across * button.width, button.y + button.height / 2.0, is_touch)
       wait(pause)
-      expect tab.count(css("#shared-pair")) == 0 and changes(tab, own).first() == hers
+      expect tab.count(css(shared)) == 0 and changes(tab, own).first() == hers
     }
   }
 
@@ -107,7 +107,7 @@ test "no control comes near where a shared pair's button was, wherever the page 
         tab.scroll_by(css("html"), 0.0, -down * F64(height - 100))
         spot = tab.bounding_box(exit.button)
         press_at(tab, spot.x + spot.width / 2.0, spot.y + spot.height / 2.0, is_touch)
-        expect tab.count(css("#shared-pair")) == 0
+        expect tab.count(css(shared)) == 0
         controls = tab.bounding_boxes(css("button, input, textarea, a, [role=slider]"))
         expect controls.filter(control => control.overlaps(with_slack(spot))) == []
       }

@@ -1,13 +1,11 @@
 // Tests of "Scale the limit with the sensor", on the page.
 import test_tabs { BrowserTab, css, open_tab, wait }
-import ./reading { changes, findings, labels, set_lens, settings }
+import ./names { first_portrait, own, same_size, scale, shared }
+import ./reading { changes, findings, labels, settings }
 import ./shot { Sensor }
+import ./steps { say, set_lens }
 
 with test_tabs
-
-const scale = "Scale the limit with the sensor"
-const same_size = "Keep Mabel the same size as I walk"
-const first_portrait = "3 m | f/2 | 30 µm | 3 m | 100 mm | Full frame"
 
 fn open_with_switch_on() -> BrowserTab {
   tab = open_tab("/")
@@ -101,7 +99,7 @@ test "one of the essay's limits loads its own picture, and the switch goes on fr
 test "a saying's picture keeps its own limit, and leaves the switch as it is" {
   is_on = each(true, false)
   tab = if is_on { open_with_switch_on() } else { open_tab("/") }
-  tab.click(css("#saying-big_sensor button", text: "True"))
+  say(tab, :big_sensor, "True")
   tab.click("Same lens and spot")
   tab.click("Try A on your camera")
   expect settings(tab) == "4 m | f/2 | 30 µm | 4 m | 70 mm | Half size"
@@ -128,15 +126,15 @@ test "a kept picture has the scaled limit, and so does its link" {
   choose(his, :half)
   set_lens(his, 50, 2.0)
   his.click("Keep as B")
-  expect_two_cameras(his, "#own-pair")
+  expect_two_cameras(his, own)
   his.click("Copy link")
   address = his.copied() else panic("nothing was copied")
 
   hers = open_tab("/#{address.cut('#').1 else panic("it has no pair")}", browser: "hers")
-  expect_two_cameras(hers, "#shared-pair")
+  expect_two_cameras(hers, shared)
   hers.click("Make this my pair")
   hers.reload()
-  expect_two_cameras(hers, "#own-pair")
+  expect_two_cameras(hers, own)
 }
 
 test "a new sensor lets go of Mabel's size, and the limit still follows it" {

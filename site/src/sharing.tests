@@ -1,14 +1,13 @@
 // Tests of copying a link in one browser, and opening it in another.
 import test_tabs { BrowserTab, css, open_tab }
+import ./names { first_portrait, own, shared }
 import ./own_pair { expect_one_framing, expect_one_spot, keep_from_one_spot, keep_with_one_framing }
 import ./reading { changes, settings }
+import ./steps { say }
 
 with test_tabs
 
-const own = "#own-pair"
-const shared = "#shared-pair"
 const refusal = "This link doesn't hold a pair that can be shown."
-const first_portrait = "3 m | f/2 | 30 µm | 3 m | 100 mm | Full frame"
 
 // Presses "Copy link", and gives the address without its site.
 fn copy_link(tab: BrowserTab) -> Text {
@@ -29,7 +28,7 @@ fn his_link() -> Text {
 fn her_tab() -> BrowserTab {
   tab = open_tab("/")
   keep_from_one_spot(tab)
-  tab.click(css("#saying-thirds button", text: "True"))
+  say(tab, :thirds, "True")
   tab
 }
 
@@ -151,7 +150,7 @@ test "no picture borrows another's blur, with every pair open" {
   set_time_limit(120s)
   _ = her_tab()
   tab = open_tab(his_link())
-  tab.click(css("#saying-long_lens button", text: "True"))
+  say(tab, :long_lens, "True")
   for section in [own, shared] {
     for place in 1..=2 {
       filter = "{section} figure:nth-child({place}) .layer-tree filter:first-child"

@@ -1,17 +1,10 @@
 // Tests of scrolling and dragging with a finger. Points are in pixels from the window's corner.
 import random
 import test_tabs { BoundingBox, BrowserTab, css, open_blank_tab, wait }
-import ./reading { distances, settings }
+import ./names { first_portrait, same_size, scale, sliders }
+import ./reading { distances, figure, settings }
 
 with test_tabs
-
-const first_portrait = "3 m | f/2 | 30 µm | 3 m | 100 mm | Full frame"
-const scale = "Scale the limit with the sensor"
-const same_size = "Keep Mabel the same size as I walk"
-
-const sliders: List<Text> = [
-  "Focus", "Opening", "Blur limit", "Distance to Mabel", "Focal length", "Sensor",
-]
 
 fn open_phone(width: Int = 390, height: Int = 844) -> BrowserTab {
   tab = open_blank_tab()
@@ -38,7 +31,7 @@ fn within(box: BoundingBox, across: F64, down: F64 = 0.5) -> (F64, F64) {
 fn thumb(tab: BrowserTab, slider: Str) -> (F64, F64) {
   box = bring_in(tab, slider)
   last = tab.attribute(slider, "max") else panic("{slider} has no last notch")
-  share = reading.figure(tab.value(slider)) / reading.figure(last)
+  share = figure(tab.value(slider)) / figure(last)
   (box.x + 8.0 + share * (box.width - 16.0), box.y + box.height / 2.0)
 }
 
