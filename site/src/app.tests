@@ -1,6 +1,6 @@
 import test_tabs { BrowserTab, css, open_tab }
 import ./reading { caption, number, numbers }
-import ./steps { drag_in, say }
+import ./steps { drag_in, say, set_distance, set_focal_length, set_focus }
 
 with test_tabs
 
@@ -69,11 +69,12 @@ test "a slider stays where it is while the figures above it change" {
   tab = open_tab("/")
   tab.resize(each(390, 1024, 1280), 2000)
   before = tab.bounding_box("Focus")
-  for (slider, notch) in [
-    ("Focal length", "176"), ("Focus", "0"), ("Distance to Mabel", "59"),
-    ("Distance to Mabel", "0"),
-  ] {
-    tab.type(slider, notch)
+  set_focal_length(tab, 200)
+  expect tab.bounding_box("Focus") == before
+  set_focus(tab, 0.4)
+  expect tab.bounding_box("Focus") == before
+  for meters in [7.0, 1.1] {
+    set_distance(tab, meters)
     expect tab.bounding_box("Focus") == before
   }
 }

@@ -1,7 +1,7 @@
 import test_tabs { BrowserTab, css, open_tab, wait }
 import ./names { same_size }
 import ./reading { distances, figure, settings }
-import ./steps { drag_in, say }
+import ./steps { drag_in, say, set_limit }
 
 with test_tabs
 
@@ -67,7 +67,7 @@ test "a move that the reader has stopped isn't finished, even by the essay's nex
   wait(600ms)
   expect 2.0 < figure(tab.texts(css(".slider b"))[1]) < 22.0
   match each(0..7) {
-    0 => tab.type("Blur limit", "0")
+    0 => set_limit(tab, 5)
     1 => drag_in(tab, "#garden", (128.0, 150.0), (240.0, 150.0))
     2 => tab.press_in("The photographer", "right")
     3 => tab.click(same_size)

@@ -1,11 +1,32 @@
 import test_tabs { BrowserTab, css, open_tab, wait }
-import ./names { first_portrait, same_size }
+import ./names { first_portrait, same_size, slider_names }
 import ./reading { caption, figure, labels, number, numbers, settings }
 import ./scene { Thing }
+import ./shot { Sensor }
+import ./steps { set_distance, set_focal_length, set_focus, set_limit, set_opening, set_sensor }
 
 with test_tabs
 
-// A slider's value is the number of its notch, counting from 0.
+test "each slider runs from its least value to its greatest" {
+  tab = open_tab("/")
+  var ends = List<Text>()
+  for slider in slider_names {
+    for key in ["home", "end"] {
+      tab.press_in(slider, key)
+      ends.push(tab.attribute(slider, "aria-valuetext") else panic("{slider} has no reading"))
+    }
+  }
+
+  expect ends.chunks(2).map(both => both.join(" to ")) == [
+    "0.4 m to 10 m",
+    "f/1.4 to f/22",
+    "5 µm to 100 µm",
+    "1.1 m to 7 m",
+    "24 mm to 200 mm",
+    "Half size to Full frame",
+  ]
+}
+
 test "moving the focus changes which thing is sharp" {
   tab = open_tab("/")
   expect tab.texts(css(".readout")) == [
@@ -13,43 +34,43 @@ test "moving the focus changes which thing is sharp" {
     "Mabel sharp 0 µm circle, 3 m away",
     "Hollyhock blurred 525 µm circle, 2.3 m away",
   ]
-  tab.type("Focus", "86")
+  set_focus(tab, 9.0)
   expect settings(tab) == "9 m | f/2 | 30 µm | 3 m | 100 mm | Full frame"
   expect labels(tab) == "sharp blurred blurred"
 }
 
 test "a label turns just as the limit reaches the circle's width" {
   tab = open_tab("/")
-  tab.type("Opening", "24")
+  set_opening(tab, 22.0)
   expect tab.texts(css(".readout.thing-flower small")) == ["48 µm circle, 2.3 m away"]
-  tab.type("Blur limit", "42")
+  set_limit(tab, 47)
   expect settings(tab) == "3 m | f/22 | 47 µm | 3 m | 100 mm | Full frame"
   expect labels(tab) == "blurred sharp blurred"
   expect number(tab, ".thing-flower .disc", "r") > number(tab, ".thing-flower .ring", "r")
-  tab.type("Blur limit", "43")
+  set_limit(tab, 48)
   expect labels(tab) == "blurred sharp sharp" and tab.count(css(".readout .sharp")) == 2
   expect number(tab, ".thing-flower .disc", "r") == number(tab, ".thing-flower .ring", "r")
 }
 
 test "zooming leaves the overlaps alone, and walking changes them" {
   tab = open_tab("/")
-  for notch in ["0", "40", "176"] {
-    tab.type("Focal length", notch)
+  for focal_length in [24, 64, 200] {
+    set_focal_length(tab, focal_length)
     expect tab.is_visible(
       "From here, in or out of frame, the hollyhock overlaps Mabel, and Mabel overlaps the tree."
     )
   }
 
-  tab.type("Distance to Mabel", "4")
+  set_distance(tab, 1.5)
   expect settings(tab) == "1.5 m | f/2 | 30 µm | 1.5 m | 200 mm | Full frame"
   expect tab.is_visible("From here, in or out of frame, Mabel overlaps the tree.")
 }
 
 test "the caption says that an overlap may be out of frame, whether or not it is" {
   tab = open_tab("/")
-  for (lens, sensor) in [("176", "0"), ("0", "2")] {
-    tab.type("Focal length", lens)
-    tab.type("Sensor", sensor)
+  for (lens, sensor) in [(200, Sensor.half), (24, Sensor.full)] {
+    set_focal_length(tab, lens)
+    set_sensor(tab, sensor)
     expect caption(tab)
       == "From here, in or out of frame, the hollyhock overlaps Mabel, and Mabel overlaps the tree."
   }
@@ -71,13 +92,13 @@ test "the caption warns of any thing that it names and the frame leaves out, and
   set_time_limit(120s)
   tab = open_tab("/")
   var unseen = 0
-  for place in ["0", "19", "24", "59"] {
-    tab.type("Distance to Mabel", place)
+  for meters in [1.1, 3.0, 3.5, 7.0] {
+    set_distance(tab, meters)
     before = caption(tab)
-    for sensor in ["0", "1", "2"] {
-      tab.type("Sensor", sensor)
-      for lens in ["0", "111", "176"] {
-        tab.type("Focal length", lens)
+    for sensor in Sensor.all {
+      set_sensor(tab, sensor)
+      for lens in [24, 135, 200] {
+        set_focal_length(tab, lens)
         expect caption(tab) == before
         for thing in Thing.all {
           if not (before.contains(thing.phrase) and is_out_of_frame(tab, thing)) { continue }
@@ -94,10 +115,12 @@ test "the caption warns of any thing that it names and the frame leaves out, and
 test "the switch ties the lens to the walk, until the focus is moved or the camera is reset" {
   tab = open_tab("/")
   tab.click(same_size)
-  tab.type("Focal length", "163")  // The notches now start at 37 mm, just short of the hollyhock.
+  set_focal_length(tab, 200)
   expect settings(tab) == "6 m | f/2 | 30 µm | 6 m | 200 mm | Full frame"
-  expect tab.value("Distance to Mabel") == "163"
-  tab.type("Focus", "0")
+
+  // Both sliders' notches now start at 37 mm, just short of the hollyhock.
+  expect tab.value("Focal length") == "163" and tab.value("Distance to Mabel") == "163"
+  set_focus(tab, 0.4)
   expect not tab.is_checked(same_size)
   tab.click(same_size)
   expect labels(tab) == "blurred sharp blurred"
@@ -108,12 +131,12 @@ test "the switch ties the lens to the walk, until the focus is moved or the came
 
 test "the reader's opening, limit and sensor outlast every other control" {
   tab = open_tab("/")
-  tab.type("Blur limit", "95")
-  tab.type("Sensor", "1")
-  tab.type("Opening", "24")
-  tab.type("Focus", "86")
-  tab.type("Focal length", "26")
-  tab.type("Distance to Mabel", "9")
+  set_limit(tab, 100)
+  set_sensor(tab, :crop)
+  set_opening(tab, 22.0)
+  set_focus(tab, 9.0)
+  set_focal_length(tab, 50)
+  set_distance(tab, 2.0)
   for thing in ["the hollyhock", "Mabel", "the tree"] { tab.press_in("Move {thing}", "up") }
   expect settings(tab) == "8 m | f/22 | 100 µm | 2.1 m | 50 mm | APS-C"
 

@@ -1,7 +1,10 @@
 import test_tabs { BrowserTab, css, open_tab, wait }
-import ./names { same_size, sliders }
+import ./names { same_size, slider_names }
 import ./reading { distances, labels, number, numbers, settings }
-import ./steps { drag_in, watch }
+import ./shot { Sensor }
+import ./steps {
+  drag_in, set_focal_length, set_focus, set_limit, set_notch, set_opening, set_sensor, watch,
+}
 
 with test_tabs
 
@@ -35,7 +38,7 @@ test "three judges give one picture three verdicts" {
   tab.click("Thumbnail 100 µm")
   expect labels(tab) == "sharp sharp sharp"
   expect tab.is_visible("With a limit of 100 µm, all three are sharp.")
-  tab.type("Focus", "0")
+  set_focus(tab, 0.4)
   expect tab.is_visible("With a limit of 100 µm, nothing is sharp.")
 }
 
@@ -58,14 +61,14 @@ test "the zoom buttons stand still, even straight after a walk" {
 
 test "the widest view is described by the reader's limit" {
   tab = open_tab("/")
-  tab.type("Blur limit", "0")  // That's 5 µm, and the tree's circle in this view is 6.
+  set_limit(tab, 5)  // The tree's circle in this view is 6 µm.
   expect tab.name_of(css("#whole-view .photo"))
     == "A picture in which the hollyhock is sharp, Mabel is sharp, the tree is blurred"
 }
 
 test "the widest view doesn't speak of a box when the reader's picture is just as wide" {
   tab = open_tab("/")
-  tab.type("Focal length", "0")
+  set_focal_length(tab, 24)
   expect tab.count(css("#whole-view .crop")) == 0
   expect tab.texts(css("#whole-view figcaption"))
     == ["The widest view from here. Your picture takes in all of it."]
@@ -73,11 +76,11 @@ test "the widest view doesn't speak of a box when the reader's picture is just a
 
 test "any narrower picture has a box in the widest view, and the caption says so just then" {
   tab = open_tab("/")
-  for sensor in ["0", "1", "2"] {
-    tab.type("Sensor", sensor)
-    for notch in ["0", "1", "176"] {
-      tab.type("Focal length", notch)
-      is_narrower = (sensor, notch) != ("2", "0")
+  for sensor in Sensor.all {
+    set_sensor(tab, sensor)
+    for focal_length in [24, 25, 200] {
+      set_focal_length(tab, focal_length)
+      is_narrower = sensor != :full or focal_length != 24
       expect (tab.count(css("#whole-view .crop")) == 1) == is_narrower
       expect tab.has_text(css("#whole-view"), "Your picture is the box.") == is_narrower
     }
@@ -110,7 +113,7 @@ test "a walk starts over if a zoom has spoiled the framing, and otherwise keeps 
 
 test "a walk starts over if a smaller sensor has spoiled the framing" {
   tab = open_tab("/")
-  tab.type("Sensor", "0")
+  set_sensor(tab, :half)
   watch(tab, "Walk in to 1.5 m")
   expect settings(tab) == "1.5 m | f/2 | 30 µm | 1.5 m | 50 mm | Full frame"
 }
@@ -127,8 +130,8 @@ test "a walk starts over if the tree has been moved" {
 
 test "a walk starts over if the hollyhock has been moved, and keeps only the limit" {
   tab = open_tab("/")
-  tab.type("Opening", "15")
-  tab.type("Blur limit", "95")
+  set_opening(tab, 8.0)
+  set_limit(tab, 100)
   tab.press_in("Move the hollyhock", "down")
   expect settings(tab) == "3 m | f/8 | 100 µm | 3 m | 100 mm | Full frame"
   expect distances(tab) == [9.0, 3.0, 2.2]
@@ -140,7 +143,7 @@ test "a walk starts over if the hollyhock has been moved, and keeps only the lim
 
 test "a walk that needn't start over keeps the reader's f-number" {
   tab = open_tab("/")
-  tab.type("Opening", "15")
+  set_opening(tab, 8.0)
   watch(tab, "Walk back to 6 m")
   expect settings(tab) == "6 m | f/8 | 30 µm | 6 m | 200 mm | Full frame"
   expect tab.texts(css("#walk-figures dd")) == ["432 µm", "2.5 cm", "41.7 cm"]
@@ -149,9 +152,9 @@ test "a walk that needn't start over keeps the reader's f-number" {
 test "a walk frames Mabel as the first portrait does, whichever slider was moved before" {
   set_time_limit(120s)
   tab = open_tab("/")
-  slider = sliders[each(0..sliders.size)]
+  slider = slider_names[each(0..slider_names.size)]
   for (button, distance) in [("Walk in to", "1.5 m"), ("Walk back to", "6 m")] {
-    tab.type(slider, "1")
+    set_notch(tab, slider, 1)
     watch(tab, "{button} {distance}")
     expect tab.texts(css(".readout.thing-subject")) == ["Mabel sharp 0 µm circle, {distance} away"]
     expect numbers(tab, "#picture .layer-subject .paint", "transform")[0]
@@ -161,7 +164,7 @@ test "a walk frames Mabel as the first portrait does, whichever slider was moved
 
 test "the reader's limit outlasts the buttons that don't name one, even if a walk starts over" {
   tab = open_tab("/")
-  tab.type("Blur limit", "95")
+  set_limit(tab, 100)
   for button in ["Focus on the tree", "Narrow to f/22", "Walk back to 6 m", "Zoom out to 35 mm"] {
     watch(tab, button)
   }
@@ -189,8 +192,8 @@ test "no button replaces the reader's f-number or sensor unless it, or the text 
   tab = open_tab("/")
   tab.set_frame_rate(2)
   for button in tab.texts(css(".tries button")) {
-    tab.type("Opening", "15")
-    tab.type("Sensor", "1")
+    set_opening(tab, 8.0)
+    set_sensor(tab, :crop)
     text = tab.texts(css("article section")).filter(part => part.contains(button))[0]
     tab.click(button)
     wait(3s)
@@ -231,7 +234,7 @@ test "a slider, the switch or the reset button stops a walk that's under way" {
   tab.click("Walk back to 6 m")
   wait(500ms)
   match each(0..3) {
-    0 => tab.type("Blur limit", "0")
+    0 => set_limit(tab, 5)
     1 => tab.click(same_size)
     else => tab.click("Reset the camera")
   }

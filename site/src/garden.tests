@@ -1,6 +1,6 @@
 import test_tabs { css, open_tab }
 import ./reading { distances, labels, number, numbers, settings }
-import ./steps { drag_in }
+import ./steps { drag_in, set_distance, set_focal_length, set_focus, set_limit, set_opening }
 
 with test_tabs
 
@@ -16,8 +16,8 @@ test "the green band covers the sharp distances, and the wedge what the picture 
   wedge = numbers(tab, ".view", "points")
   expect ((wedge[5] - wedge[3]) / wedge[0]).is_near(24.0 * 29.0 / 3000.0, 1e-6)
 
-  tab.type("Focal length", "0")
-  tab.type("Opening", "24")
+  set_focal_length(tab, 24)
+  set_opening(tab, 22.0)
   expect tab.has_text(
     css("#zone"),
     "Sharp from 0.681 m to the horizon, so the depth of field is endless.",
@@ -27,7 +27,7 @@ test "the green band covers the sharp distances, and the wedge what the picture 
 
 test "the green band and both figures for the depth follow the reader's limit" {
   tab = open_tab("/")
-  tab.type("Blur limit", "95")
+  set_limit(tab, 100)
 
   // The true ends are 3 m / 1.058 and 3 m / 0.942.
   expect tab.has_text(
@@ -41,14 +41,14 @@ test "the green band and both figures for the depth follow the reader's limit" {
 
 test "a zone that's too thin to measure is under 2 mm deep, and a thicker one has its figure" {
   tab = open_tab("/")
-  tab.type("Focus", "0")
+  set_focus(tab, 0.4)
   expect tab.has_text(
     css("#zone"),
     "Sharp from 0.4 m to 0.4 m, so the depth of field is under 2 mm.",
   )
   expect tab.texts(css("#walk-figures dd")).last() == "under 2 mm"
 
-  tab.type("Opening", "9")
+  set_opening(tab, 4.0)
   expect settings(tab) == "0.4 m | f/4 | 30 µm | 3 m | 100 mm | Full frame"
   expect tab.has_text(
     css("#zone"),
@@ -122,7 +122,7 @@ test "Left and Right move each handle in the garden the way that they point" {
 
 test "the ruler counts meters from the camera" {
   tab = open_tab("/")
-  tab.type("Distance to Mabel", "39")
+  set_distance(tab, 5.0)
   mark = tab.attribute(css("#garden text", text: "5 m"), "x")?.to_float() else panic("no mark")
   expect mark.is_near(464.0, 1e-6)
 }
@@ -137,7 +137,7 @@ test "no zoom changes the caption, even when all three things overlap" {
   tab = open_tab("/")
   drag_in(tab, "#garden", (128.0, 150.0), (600.0, 150.0))
   for focal_length in 24..=200 by 16 {
-    tab.type("Focal length", "{focal_length - 24}")
+    set_focal_length(tab, focal_length)
     expect settings(tab) == "3 m | f/2 | 30 µm | 3 m | {focal_length} mm | Full frame"
     expect tab.texts(css("#picture figcaption")) == [
       "From here, in or out of frame, the hollyhock overlaps Mabel, "

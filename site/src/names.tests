@@ -2,7 +2,7 @@
 pub const same_size = "Keep Mabel the same size as I walk"
 pub const scale = "Scale the limit with the sensor"
 
-pub const sliders: List<Text> = [
+pub const slider_names: List<Text> = [
   "Focus", "Opening", "Blur limit", "Distance to Mabel", "Focal length", "Sensor",
 ]
 

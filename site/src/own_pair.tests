@@ -1,7 +1,7 @@
 import test_tabs { BrowserTab, css, open_blank_tab, open_tab, wait }
 import ./names { own, same_size }
 import ./reading { changes, distances, findings, number, numbers, settings }
-import ./steps { say, set_lens }
+import ./steps { say, set_distance, set_focus, set_lens, set_limit, set_notch, set_sensor }
 
 with test_tabs
 
@@ -109,7 +109,7 @@ test "nothing differs between a picture and itself, until one letter is replaced
   tab.click("Keep as B")
   expect tab.is_visible("Nothing differs.") and tab.count(css("{own} .constants li")) == 10
   expect findings(tab, own).count(line => line.ends_with(", About the same")) == 5
-  tab.type("Sensor", "0")
+  set_sensor(tab, :half)
   tab.click("Keep as B")
   expect not tab.is_visible("Nothing differs.")
   expect findings(tab, own)[..2] == ["1,150 µm, 1,150 µm, About the same", "3.2%, 6.4%, More in B"]
@@ -146,7 +146,7 @@ test "a move that she has stopped is kept where it stopped" {
   tab = open_tab("/")
   tab.click("Narrow to f/22")
   wait(450ms)
-  tab.type("Blur limit", "0")
+  set_limit(tab, 5)
   stopped = tab.texts(css(".slider b"))[1]
   tab.click("Keep as A")
   tab.click("Reset the camera")
@@ -224,7 +224,7 @@ test "no figure is cut off, even when they're at their widest" {
   expect not tab.overflows_horizontally(css("html, {own} div:has(> table), {own} td"))
   tab.click("Reset the camera")
   set_lens(tab, 200, 1.4)
-  tab.type("Focus", "0")
+  set_focus(tab, 0.4)
   tab.click("Keep as A")
   tab.click("Keep as B")
   expect findings(tab, own)[0] == "136,508 µm, 136,508 µm, About the same"
@@ -234,7 +234,7 @@ test "no figure is cut off, even when they're at their widest" {
 test "both strips make room for a tree at the far end of the garden" {
   tab = open_tab("/")
   tab.click("Keep as A")
-  tab.type("Distance to Mabel", "59")
+  set_distance(tab, 7.0)
   for _ in 0..10 { tab.press_in("Light from the tree", "left") }
   tab.click("Keep as B")
   expect distances(tab)[..2] == [14.0, 7.0]
@@ -294,7 +294,7 @@ test "a pair with nothing in common says so" {
   tab = open_tab("/")
   tab.click("Keep as A")
   set_lens(tab, 50, 8.0)
-  for slider in ["Distance to Mabel", "Blur limit", "Sensor"] { tab.type(slider, "1") }
+  for slider in ["Distance to Mabel", "Blur limit", "Sensor"] { set_notch(tab, slider, 1) }
   for thing in ["the tree", "the hollyhock"] { tab.press_in("Light from {thing}", "left") }
   tab.click("Keep as B")
   expect changes(tab, own).size == 10 and tab.is_visible("Nothing is held constant.")

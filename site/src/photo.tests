@@ -1,11 +1,12 @@
 import test_tabs { css, open_tab }
 import ./reading { number, numbers }
+import ./steps { set_focal_length, set_sensor }
 
 test "a zoom enlarges all three things alike, about the middle of the picture" with test_tabs {
   tab = open_tab("/")
-  tab.type("Sensor", "1")
+  set_sensor(tab, :crop)
   for focal_length in [24, 85, 200] {
-    tab.type("Focal length", "{focal_length - 24}")
+    set_focal_length(tab, focal_length)
     sensor_distance = 1.0 / (1.0 / F64(focal_length) - 1.0 / 3000.0)
     for (name, distance) in [("flower", 2300.0), ("subject", 3000.0), ("tree", 9000.0)] {
       placement = numbers(tab, "#picture .layer-{name} .paint", "transform")

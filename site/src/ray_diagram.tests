@@ -1,6 +1,6 @@
 import test_tabs { css, open_tab }
 import ./reading { labels, number, numbers, settings }
-import ./steps { drag_in }
+import ./steps { drag_in, set_focus, set_lens }
 
 with test_tabs
 
@@ -71,7 +71,7 @@ test "the arrow keys move a handle the way that they point" {
 
 test "the focus line passes through whatever is in focus" {
   tab = open_tab("/")
-  tab.type("Focus", "86")
+  set_focus(tab, 9.0)
   tree_x = numbers(tab, "#rays .handle-tree", "transform")[0]
   expect tab.attribute(css("#rays .focus-line"), "d") == "M{tree_x} 18V274"
 }
@@ -98,10 +98,8 @@ test "each thing in the diagram says whether it's sharp" {
 
 test "a huge patch of light passes behind the word sensor" {
   tab = open_tab("/")
-  for (slider, notch) in [("Focal length", "176"), ("Opening", "0"), ("Focus", "0")] {
-    tab.type(slider, notch)
-  }
-
+  set_lens(tab, 200, 1.4)
+  set_focus(tab, 0.4)
   expect number(tab, ".thing-tree .patch", "y1") > 290.0
 
   // What comes later is painted on top.

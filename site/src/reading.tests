@@ -16,6 +16,11 @@ pub fn numbers(tab: BrowserTab, selector: Str, attribute: Str) -> List<F64> {
 // What the six sliders say: focus, opening, limit, distance, focal length and sensor.
 pub fn settings(tab: BrowserTab) -> Text { tab.texts(css(".slider b")).join(" | ") }
 
+// The number that one of them says.
+pub fn slider_figure(tab: BrowserTab, slider: Str) -> F64 {
+  figure(tab.attribute(slider, "aria-valuetext") else panic("{slider} has no reading"))
+}
+
 // The labels of the tree, Mabel and the hollyhock.
 pub fn labels(tab: BrowserTab) -> Text { tab.texts(css(".readout .label")).join(" ") }
 

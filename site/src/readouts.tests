@@ -1,24 +1,22 @@
 import random
 import test_tabs { BrowserTab, css, open_tab }
-import ./names { sliders }
-import ./reading { figure }
+import ./names { slider_names }
+import ./reading { figure, slider_figure }
+import ./steps { set_notch }
 import ./textbook { blur_circle }
 
 with test_tabs
-
-fn slider(tab: BrowserTab, label: Str) -> F64 {
-  figure(tab.attribute(label, "aria-valuetext") else panic("{label} has no reading"))
-}
 
 // Works out a thing's circle as a reader could, from nothing but the figures on the page, and
 // checks all that the page says of it. Returns whether it's sharp.
 fn check_readout(tab: BrowserTab, name: Str, phrase: Str) -> Bool {
   [circle, distance] = tab.texts(css(".readout.thing-{name} small span")).map(text => figure(text))
     else panic("{name} doesn't have two figures")
-  (focal_length, f_number) = (slider(tab, "Focal length"), slider(tab, "Opening"))
-  expect circle == blur_circle(focal_length / 1000.0, f_number, slider(tab, "Focus"), distance)
+  (focal_length, f_number) = (slider_figure(tab, "Focal length"), slider_figure(tab, "Opening"))
+  expect circle
+    == blur_circle(focal_length / 1000.0, f_number, slider_figure(tab, "Focus"), distance)
 
-  is_sharp = circle <= slider(tab, "Blur limit")
+  is_sharp = circle <= slider_figure(tab, "Blur limit")
   word = if is_sharp { "sharp" } else { "blurred" }
   expect tab.texts(css(".readout.thing-{name} .label")) == [word]
   expect (tab.count(css(".readout.thing-{name} .sharp")) == 1) == is_sharp
@@ -33,9 +31,9 @@ test "the labels agree with the sliders, wherever a reader puts them" {
   tab = open_tab("/")
   var rng = random.new(1), seen = Set<(Text, Bool)>()
   for _ in 0..8 {
-    for label in sliders {
+    for label in slider_names {
       last = tab.attribute(label, "max")?.to_int() else panic("{label} has no last notch")
-      tab.type(label, "{rng.below(last + 1)}")
+      set_notch(tab, label, rng.below(last + 1))
       for (name, phrase) in [
         ("flower", "the hollyhock"), ("subject", "Mabel"), ("tree", "the tree"),
       ] {

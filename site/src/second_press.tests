@@ -4,6 +4,7 @@ import ./link
 import ./names { own, shared }
 import ./reading { changes }
 import ./shot
+import ./steps { set_opening }
 
 with test_tabs
 
@@ -21,7 +22,7 @@ fn open_with_her_pair(width: Int, height: Int, is_touch: Bool) -> BrowserTab {
   tab.resize(width, height)
   tab.visit("/")
   tab.click("Keep as A")
-  tab.type("Opening", "15")
+  set_opening(tab, 8.0)
   tab.click("Keep as B")
   tab
 }

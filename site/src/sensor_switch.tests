@@ -3,7 +3,7 @@ import test_tabs { BrowserTab, css, open_tab, wait }
 import ./names { first_portrait, own, same_size, scale, shared }
 import ./reading { changes, findings, labels, settings }
 import ./shot { Sensor }
-import ./steps { say, set_lens }
+import ./steps { say, set_focus, set_lens, set_limit, set_notch, set_sensor }
 
 with test_tabs
 
@@ -12,11 +12,6 @@ fn open_with_switch_on() -> BrowserTab {
   tab.click(scale)
   tab
 }
-
-fn choose(tab: BrowserTab, sensor: Sensor) { tab.type("Sensor", "{Int(sensor)}") }
-
-// The slider's first notch is 5 µm.
-fn set_limit(tab: BrowserTab, microns: Int) { tab.type("Blur limit", "{microns - 5}") }
 
 // The limit that's written beside the slider, which has to be where its thumb is too.
 fn limit(tab: BrowserTab) -> Int {
@@ -29,7 +24,7 @@ fn limit(tab: BrowserTab) -> Int {
 fn limits_on(tab: BrowserTab, sensors: [Sensor]) -> List<Int> {
   var limits = List<Int>()
   for sensor in sensors {
-    choose(tab, sensor)
+    set_sensor(tab, sensor)
     limits.push(limit(tab))
   }
 
@@ -61,7 +56,7 @@ test "the limit only follows the sensor while the switch is on" {
 
 test "the switch goes on from a limit that she moves, until a reset or a reload" {
   tab = open_with_switch_on()
-  choose(tab, :crop)
+  set_sensor(tab, :crop)
   set_limit(tab, 40)
   expect tab.is_checked(scale) and limits_on(tab, [:full, :half]) == [60, 30]
   if each(true, false) { tab.click("Reset the camera") } else { tab.reload() }
@@ -80,18 +75,21 @@ test "her limit comes back after it has been rounded, or stopped by either end o
 
   // No other control makes the 100 µm hers.
   tab.click(same_size)
-  for slider in ["Opening", "Distance to Mabel", "Focal length", "Focus"] { tab.type(slider, "1") }
+  for slider in ["Opening", "Distance to Mabel", "Focal length", "Focus"] {
+    set_notch(tab, slider, 1)
+  }
+
   expect limits_on(tab, [:crop, :half]) == [93, 70]
 }
 
 test "one of the essay's limits loads its own picture, and the switch goes on from it" {
   tab = open_with_switch_on()
-  choose(tab, :half)
+  set_sensor(tab, :half)
   tab.click("Print 30 µm")
   expect settings(tab) == "3 m | f/22 | 30 µm | 3 m | 70 mm | Full frame" and tab.is_checked(scale)
   expect tab.is_visible("With a limit of 30 µm, the hollyhock and Mabel are sharp.")
   expect tab.is_visible("24 µm circle, 2.3 m away") and labels(tab) == "blurred sharp sharp"
-  choose(tab, :crop)
+  set_sensor(tab, :crop)
   expect tab.is_visible("With a limit of 20 µm, only Mabel is sharp.")
   expect tab.is_visible("24 µm circle, 2.3 m away") and labels(tab) == "blurred sharp blurred"
 }
@@ -123,7 +121,7 @@ test "a kept picture has the scaled limit, and so does its link" {
   his = open_with_switch_on()
   set_lens(his, 100, 4.0)
   his.click("Keep as A")
-  choose(his, :half)
+  set_sensor(his, :half)
   set_lens(his, 50, 2.0)
   his.click("Keep as B")
   expect_two_cameras(his, own)
@@ -141,7 +139,7 @@ test "a new sensor lets go of Mabel's size, and the limit still follows it" {
   tab = open_tab("/")
   for switch in each([scale, same_size], [same_size, scale]) { tab.click(switch) }
   expect tab.is_checked(scale) and tab.is_checked(same_size)
-  choose(tab, :crop)
+  set_sensor(tab, :crop)
   expect settings(tab) == "3 m | f/2 | 20 µm | 3 m | 100 mm | APS-C"
   expect tab.is_checked(scale) and not tab.is_checked(same_size)
 }
@@ -165,7 +163,7 @@ test "a walk that takes her back to full frame gives her the limit that she had 
   tab = open_with_switch_on()
   tab.set_frame_rate(4)
   set_limit(tab, 25)
-  choose(tab, :half)
+  set_sensor(tab, :half)
   tab.click("Walk in to 1.5 m")
   wait(3s)
   expect settings(tab) == "1.5 m | f/2 | 25 µm | 1.5 m | 50 mm | Full frame"
@@ -176,10 +174,10 @@ test "a walk that takes her back to full frame gives her the limit that she had 
 test "the widest view is judged by her limit for full frame" {
   tab = open_with_switch_on()
   widest = css("#whole-view .photo")
-  tab.type("Focus", "6")
+  set_focus(tab, 1.0)
   expect settings(tab).starts_with("1 m |")
   for sensor in [Sensor.full, Sensor.crop, Sensor.half] {
-    choose(tab, sensor)
+    set_sensor(tab, sensor)
     expect tab.name_of(widest)
       == "A picture in which the hollyhock is sharp, Mabel is sharp, the tree is sharp"
   }

@@ -3,7 +3,7 @@ import test_tabs { BrowserTab, css, open_tab }
 import ./names { first_portrait, own, shared }
 import ./own_pair { expect_one_framing, expect_one_spot, keep_from_one_spot, keep_with_one_framing }
 import ./reading { changes, settings }
-import ./steps { say }
+import ./steps { say, set_limit, set_sensor }
 
 with test_tabs
 
@@ -116,7 +116,7 @@ test "no link can be copied while a letter is missing" {
 test "a link that's cut short, unreadable or beyond the camera's limits is refused" {
   set_time_limit(120s)
   his = open_tab("/", browser: "his")
-  his.type("Blur limit", "95")
+  set_limit(his, 100)
   keep_from_one_spot(his)
   address = copy_link(his)
   expect address.ends_with("-100-full")
@@ -135,7 +135,7 @@ test "a link that's cut short, unreadable or beyond the camera's limits is refus
 
   // The rest of the page works as usual.
   expect_one_spot(tab, own)
-  tab.type("Sensor", "0")
+  set_sensor(tab, :half)
   expect settings(tab).ends_with("Half size")
   tab.click("Close")
   tab.reload()

@@ -1,8 +1,9 @@
 // Tests of scrolling and dragging with a finger. Points are in pixels from the window's corner.
 import random
 import test_tabs { BoundingBox, BrowserTab, css, open_blank_tab, wait }
-import ./names { first_portrait, same_size, scale, sliders }
+import ./names { first_portrait, same_size, scale, slider_names }
 import ./reading { distances, figure, settings }
+import ./steps { set_limit, set_sensor }
 
 with test_tabs
 
@@ -93,7 +94,7 @@ test "a swipe up from a slider's track or thumb only scrolls" {
   set_time_limit(120s)
   tab = open_phone()
   for switch in [scale, same_size] { tab.click(switch) }
-  for slider in sliders {
+  for slider in slider_names {
     expect swipe(tab, within(bring_in(tab, slider), 0.7), [(0.0, -150.0)]) > 0.0
     expect swipe(tab, thumb(tab, slider), [(0.0, -150.0)]) > 0.0
     expect_first_portrait_with_both_switches(tab)
@@ -117,14 +118,14 @@ test "a swipe up from a handle only scrolls, though it drifts to the right" {
 
 test "a swipe from the limit's track leaves alone the limit that's being scaled from" {
   tab = open_phone()
-  tab.type("Sensor", "0")
-  tab.type("Blur limit", "55")
+  set_sensor(tab, :half)
+  set_limit(tab, 60)
   tab.click(scale)
-  tab.type("Sensor", "2")
+  set_sensor(tab, :full)
   expect swipe(tab, within(bring_in(tab, "Blur limit"), 0.5), [(0.0, -150.0)]) > 0.0
   expect settings(tab) == "3 m | f/2 | 100 µm | 3 m | 100 mm | Full frame"
   expect tab.value("Blur limit") == "95"
-  tab.type("Sensor", "0")
+  set_sensor(tab, :half)
   expect settings(tab) == "3 m | f/2 | 60 µm | 3 m | 100 mm | Half size"
 }
 
@@ -178,7 +179,7 @@ test "a nudge that's too short to scroll moves a handle, but only sideways" {
 fn camera_state(tab: BrowserTab) -> (List<Text>, List<Text>, List<Bool>) {
   (
     tab.texts(css(".slider b, .readout")),
-    sliders.map(slider => tab.value(slider)),
+    slider_names.map(slider => tab.value(slider)),
     [scale, same_size].map(switch => tab.is_checked(switch)),
   )
 }
