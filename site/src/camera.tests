@@ -1,7 +1,8 @@
+// Tests of what happens to one of the essay's moves when the reader doesn't wait for it.
 import test_tabs { BrowserTab, css, open_tab, wait }
 import ./names { same_size }
 import ./reading { distances, figure, settings }
-import ./steps { drag_in, say, set_limit }
+import ./steps { drag_in, say, set_limit, watch }
 
 with test_tabs
 
@@ -47,6 +48,27 @@ test "a move that hasn't had its first frame is still finished" {
   expect ended == "9 m | f/22 | 30 µm | 3 m | 100 mm | Full frame"
 }
 
+test "a focus button doesn't cut the opening's move short" {
+  tab = open_tab("/")
+  tab.click("Narrow to f/22")
+  wait(450ms)
+  watch(tab, "Focus on the tree")
+  expect settings(tab) == "9 m | f/22 | 30 µm | 3 m | 100 mm | Full frame"
+  expect tab.texts(css(".readout"))[..2]
+    == ["Tree sharp 0 µm circle, 9 m away", "Mabel blurred 103 µm circle, 3 m away"]
+}
+
+test "a focus button that's pressed during a walk finds its thing from the walk's end" {
+  tab = open_tab("/")
+  tab.click("Walk back to 6 m")
+  wait(1s)
+  watch(tab, "Focus on the tree")
+  expect settings(tab) == "12 m | f/2 | 30 µm | 6 m | 200 mm | Full frame"
+  expect tab.texts(css(".readout"))[..2]
+    == ["Tree sharp 0 µm circle, 12 m away", "Mabel blurred 1,695 µm circle, 6 m away"]
+  expect not tab.is_checked(same_size)
+}
+
 data Press { button: u8, pause: u8 }
 
 test "where the essay's buttons leave the camera doesn't depend on their pace" (run: [Press; 5]) {
@@ -81,4 +103,19 @@ test "a move that the reader has stopped isn't finished, even by the essay's nex
   tab.click("Focus on Mabel")
   wait(long_enough)
   expect settings(tab) == stopped and not stopped.contains("f/22")
+}
+
+test "a slider, the switch for Mabel's size or the reset button stops a walk that's under way" {
+  tab = open_tab("/")
+  tab.click("Walk back to 6 m")
+  wait(500ms)
+  match each(0..3) {
+    0 => set_limit(tab, 5)
+    1 => tab.click(same_size)
+    else => tab.click("Reset the camera")
+  }
+
+  stopped = settings(tab)
+  wait(2s)
+  expect settings(tab) == stopped and not stopped.contains("200 mm")
 }

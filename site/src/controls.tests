@@ -112,7 +112,7 @@ test "the caption warns of any thing that it names and the frame leaves out, and
   expect unseen > 0
 }
 
-test "the switch ties the lens to the walk, until the focus is moved or the camera is reset" {
+test "the switch for Mabel's size ties the lens to the walk, until a new focus or a reset" {
   tab = open_tab("/")
   tab.click(same_size)
   set_focal_length(tab, 200)

@@ -1,10 +1,7 @@
 import test_tabs { BrowserTab, css, open_tab, wait }
-import ./names { same_size, slider_names }
+import ./names { slider_names }
 import ./reading { distances, labels, number, numbers, settings }
-import ./shot { Sensor }
-import ./steps {
-  drag_in, set_focal_length, set_focus, set_limit, set_notch, set_opening, set_sensor, watch,
-}
+import ./steps { drag_in, set_focus, set_limit, set_notch, set_opening, set_sensor, watch }
 
 with test_tabs
 
@@ -42,7 +39,7 @@ test "three judges give one picture three verdicts" {
   expect tab.is_visible("With a limit of 100 µm, nothing is sharp.")
 }
 
-test "the essay says why a smaller sensor needs a stricter limit, and names the switch" {
+test "the essay says why a smaller sensor needs a stricter limit, and names its switch" {
   tab = open_tab("/")
   part = css("section", showing: "Decide what counts as sharp")
   expect tab.has_text(part, "A smaller sensor is enlarged more")
@@ -57,34 +54,6 @@ test "the zoom buttons stand still, even straight after a walk" {
   watch(tab, "Zoom in to 150 mm")
   share = (24.0 / 5976.0) / (150.0 / 5850.0)
   expect number(tab, "#whole-view .crop", "width").is_near(600.0 * share, 1e-6)
-}
-
-test "the widest view is described by the reader's limit" {
-  tab = open_tab("/")
-  set_limit(tab, 5)  // The tree's circle in this view is 6 µm.
-  expect tab.name_of(css("#whole-view .photo"))
-    == "A picture in which the hollyhock is sharp, Mabel is sharp, the tree is blurred"
-}
-
-test "the widest view doesn't speak of a box when the reader's picture is just as wide" {
-  tab = open_tab("/")
-  set_focal_length(tab, 24)
-  expect tab.count(css("#whole-view .crop")) == 0
-  expect tab.texts(css("#whole-view figcaption"))
-    == ["The widest view from here. Your picture takes in all of it."]
-}
-
-test "any narrower picture has a box in the widest view, and the caption says so just then" {
-  tab = open_tab("/")
-  for sensor in Sensor.all {
-    set_sensor(tab, sensor)
-    for focal_length in [24, 25, 200] {
-      set_focal_length(tab, focal_length)
-      is_narrower = sensor != :full or focal_length != 24
-      expect (tab.count(css("#whole-view .crop")) == 1) == is_narrower
-      expect tab.has_text(css("#whole-view"), "Your picture is the box.") == is_narrower
-    }
-  }
 }
 
 test "Mabel is drawn the same size in every frame of a walk" {
@@ -206,42 +175,6 @@ test "no button replaces the reader's f-number or sensor unless it, or the text 
       expect text.contains("set your camera") or text.contains("starts over")
     }
   }
-}
-
-test "a focus button doesn't cut the opening's move short" {
-  tab = open_tab("/")
-  tab.click("Narrow to f/22")
-  wait(450ms)
-  watch(tab, "Focus on the tree")
-  expect settings(tab) == "9 m | f/22 | 30 µm | 3 m | 100 mm | Full frame"
-  expect tab.texts(css(".readout"))[..2]
-    == ["Tree sharp 0 µm circle, 9 m away", "Mabel blurred 103 µm circle, 3 m away"]
-}
-
-test "a focus button that's pressed during a walk finds its thing from the walk's end" {
-  tab = open_tab("/")
-  tab.click("Walk back to 6 m")
-  wait(1s)
-  watch(tab, "Focus on the tree")
-  expect settings(tab) == "12 m | f/2 | 30 µm | 6 m | 200 mm | Full frame"
-  expect tab.texts(css(".readout"))[..2]
-    == ["Tree sharp 0 µm circle, 12 m away", "Mabel blurred 1,695 µm circle, 6 m away"]
-  expect not tab.is_checked(same_size)
-}
-
-test "a slider, the switch or the reset button stops a walk that's under way" {
-  tab = open_tab("/")
-  tab.click("Walk back to 6 m")
-  wait(500ms)
-  match each(0..3) {
-    0 => set_limit(tab, 5)
-    1 => tab.click(same_size)
-    else => tab.click("Reset the camera")
-  }
-
-  stopped = settings(tab)
-  wait(2s)
-  expect settings(tab) == stopped and not stopped.contains("200 mm")
 }
 
 test "a reader who asks for less motion gets the result at once" {

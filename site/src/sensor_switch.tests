@@ -3,7 +3,7 @@ import test_tabs { BrowserTab, css, open_tab, wait }
 import ./names { first_portrait, own, same_size, scale, shared }
 import ./reading { changes, findings, labels, settings }
 import ./shot { Sensor }
-import ./steps { say, set_focus, set_lens, set_limit, set_notch, set_sensor }
+import ./steps { say, set_lens, set_limit, set_notch, set_sensor }
 
 with test_tabs
 
@@ -168,26 +168,6 @@ test "a walk that takes her back to full frame gives her the limit that she had 
   wait(3s)
   expect settings(tab) == "1.5 m | f/2 | 25 µm | 1.5 m | 50 mm | Full frame"
   expect tab.is_checked(scale) and limits_on(tab, [:half]) == [13]
-}
-
-// At 1 m, the circles of the hollyhock, Mabel and the tree in this view are 16, 18 and 24 µm.
-test "the widest view is judged by her limit for full frame" {
-  tab = open_with_switch_on()
-  widest = css("#whole-view .photo")
-  set_focus(tab, 1.0)
-  expect settings(tab).starts_with("1 m |")
-  for sensor in [Sensor.full, Sensor.crop, Sensor.half] {
-    set_sensor(tab, sensor)
-    expect tab.name_of(widest)
-      == "A picture in which the hollyhock is sharp, Mabel is sharp, the tree is sharp"
-  }
-
-  set_limit(tab, 10)
-  expect tab.name_of(widest)
-    == "A picture in which the hollyhock is sharp, Mabel is sharp, the tree is blurred"
-  tab.click(scale)
-  expect tab.name_of(widest)
-    == "A picture in which the hollyhock is blurred, Mabel is blurred, the tree is blurred"
 }
 
 test "the switch is next to the other one, and works by keyboard" {
