@@ -1,5 +1,6 @@
 #!/usr/bin/env python3
-"""Looks at what a page test can't in the built site: Chromium's pixels, and a clipboard that refuses."""
+"""Looks at what a page test can't in the built site: Chromium's pixels, a clipboard that refuses,
+and a drag with the right button."""
 import contextlib
 import functools
 import http.server
@@ -167,6 +168,25 @@ def link_that_cannot_be_copied(tab):
         yield f"In the shared pair and her own, Mabel's faces are {colors}."
 
 
+def drag_with_each_button(tab):
+    """The tree is at 128 of the garden's 900 units, and a meter is 56."""
+    tab.resize(1280, 720)
+    left, top, width = tab.run("""
+        const { x, y, width } = document.querySelector('#garden').getBoundingClientRect()
+        return [x, y, width]
+    """)
+    for button, expected in [("right", "9 m"), ("left", "8 m")]:
+        for step, x in [("mousePressed", 128), ("mouseMoved", 184), ("mouseReleased", 184)]:
+            point = dict(x=left + x * width / 900, y=top + 150 * width / 900)
+            tab.call("Input.dispatchMouseEvent", type=step, button=button, clickCount=1, **point)
+        tree = tab.run("""
+            await new Promise(requestAnimationFrame)
+            return document.querySelector('[aria-label="Move the tree"]').ariaValueText
+        """)
+        if tree != expected:
+            yield f"After a drag with the {button} button, the tree is at {tree}."
+
+
 def stands_out(color, behind):
     """Whether two colors have the contrast that WCAG asks of a drawing, which is 3 to 1."""
     def luminance(rgb):
@@ -218,7 +238,7 @@ def lines_in_forced_colors(tab):
 faults = []
 for check in [
     close_up, range_of_the_camera, all_sayings_at_once, link_that_cannot_be_copied,
-    rings_in_forced_colors, lines_in_forced_colors,
+    drag_with_each_button, rings_in_forced_colors, lines_in_forced_colors,
 ]:
     with open_tab() as tab:
         faults += check(tab)

@@ -1,6 +1,6 @@
 import test_tabs { BrowserTab, css, open_tab, wait }
 import ./names { slider_names }
-import ./reading { distances, labels, number, numbers, settings }
+import ./reading { distances, labels, number, numbers, settings, walk_figures }
 import ./steps { drag_in, set_focus, set_limit, set_notch, set_opening, set_sensor, watch }
 
 with test_tabs
@@ -63,9 +63,9 @@ test "Mabel is drawn the same size in every frame of a walk" {
       .is_near(600.0 / 1044.0, 1e-6),
     () => {
       watch(tab, "Walk in to 1.5 m")
-      expect tab.texts(css("#walk-figures dd")) == ["690 µm", "10.0 cm", "10.4 cm"]
+      expect walk_figures(tab) == ["690 µm", "10.0 cm", "10.4 cm"]
       watch(tab, "Walk back to 6 m")
-      expect tab.texts(css("#walk-figures dd")) == ["1,725 µm", "10.0 cm", "10.3 cm"]
+      expect walk_figures(tab) == ["1,725 µm", "10.0 cm", "10.3 cm"]
     },
   )
 }
@@ -94,7 +94,7 @@ test "a walk starts over if the tree has been moved" {
   watch(tab, "Walk back to 6 m")
   expect settings(tab) == "6 m | f/2 | 30 µm | 6 m | 200 mm | Full frame"
   expect distances(tab) == [12.0, 6.0, 5.3]
-  expect tab.texts(css("#walk-figures dd")) == ["1,725 µm", "10.0 cm", "10.3 cm"]
+  expect walk_figures(tab) == ["1,725 µm", "10.0 cm", "10.3 cm"]
 }
 
 test "a walk starts over if the hollyhock has been moved, and keeps only the limit" {
@@ -107,7 +107,7 @@ test "a walk starts over if the hollyhock has been moved, and keeps only the lim
   watch(tab, "Walk in to 1.5 m")
   expect settings(tab) == "1.5 m | f/2 | 100 µm | 1.5 m | 50 mm | Full frame"
   expect distances(tab) == [7.5, 1.5, 0.8]
-  expect tab.texts(css("#walk-figures dd")) == ["690 µm", "10.0 cm", "35.1 cm"]
+  expect walk_figures(tab) == ["690 µm", "10.0 cm", "35.1 cm"]
 }
 
 test "a walk that needn't start over keeps the reader's f-number" {
@@ -115,7 +115,7 @@ test "a walk that needn't start over keeps the reader's f-number" {
   set_opening(tab, 8.0)
   watch(tab, "Walk back to 6 m")
   expect settings(tab) == "6 m | f/8 | 30 µm | 6 m | 200 mm | Full frame"
-  expect tab.texts(css("#walk-figures dd")) == ["432 µm", "2.5 cm", "41.7 cm"]
+  expect walk_figures(tab) == ["432 µm", "2.5 cm", "41.7 cm"]
 }
 
 test "a walk frames Mabel as the first portrait does, whichever slider was moved before" {

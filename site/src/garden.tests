@@ -1,5 +1,5 @@
 import test_tabs { css, open_tab }
-import ./reading { distances, labels, number, numbers, settings }
+import ./reading { distances, labels, number, numbers, settings, walk_figures }
 import ./steps { drag_in, set_distance, set_focal_length, set_focus, set_limit, set_opening }
 
 with test_tabs
@@ -36,7 +36,7 @@ test "the green band and both figures for the depth follow the reader's limit" {
   )
   expect number(tab, ".zone", "x").is_near(632.0 - 3.184 * 56.0, 1e-6)
   expect number(tab, ".zone", "width").is_near(0.348 * 56.0, 1e-6)
-  expect tab.texts(css("#walk-figures dd")) == ["1,150 µm", "10.0 cm", "34.8 cm"]
+  expect walk_figures(tab) == ["1,150 µm", "10.0 cm", "34.8 cm"]
 }
 
 test "a zone that's too thin to measure is under 2 mm deep, and a thicker one has its figure" {
@@ -46,7 +46,7 @@ test "a zone that's too thin to measure is under 2 mm deep, and a thicker one ha
     css("#zone"),
     "Sharp from 0.4 m to 0.4 m, so the depth of field is under 2 mm.",
   )
-  expect tab.texts(css("#walk-figures dd")).last() == "under 2 mm"
+  expect walk_figures(tab).last() == "under 2 mm"
 
   set_opening(tab, 4.0)
   expect settings(tab) == "0.4 m | f/4 | 30 µm | 3 m | 100 mm | Full frame"
@@ -54,7 +54,7 @@ test "a zone that's too thin to measure is under 2 mm deep, and a thicker one ha
     css("#zone"),
     "Sharp from 0.399 m to 0.401 m, so the depth of field is 0.2 cm.",
   )
-  expect tab.texts(css("#walk-figures dd")).last() == "0.2 cm"
+  expect walk_figures(tab).last() == "0.2 cm"
 }
 
 test "the focus can be dragged to the tree, and the tree dragged out of it" {
@@ -63,6 +63,18 @@ test "the focus can be dragged to the tree, and the tree dragged out of it" {
   expect labels(tab) == "sharp blurred blurred"
   drag_in(tab, "#garden", (128.0, 150.0), (240.0, 150.0))
   expect tab.texts(css(".readout.thing-tree")) == ["Tree blurred 161 µm circle, 7 m away"]
+}
+
+test "a mouse drags a thing at once, even if it sets off upward" {
+  tab = open_tab("/")
+  tab.resize(1280, 720)
+  up = 60.0 * width / tab.bounding_box(css("#garden")).width
+  tab.point_at(css("#garden"), 128.0, 150.0)
+  tab.pointer_down()
+  tab.point_at(css("#garden"), 128.0, 150.0 - up)
+  expect distances(tab) == [9.0, 3.0, 2.3]
+  tab.point_at(css("#garden"), 184.0, 150.0 - up)
+  expect distances(tab) == [8.0, 3.0, 2.3]
 }
 
 test "Mabel can be dragged back from beside the hollyhock" {
@@ -118,6 +130,17 @@ test "Left and Right move each handle in the garden the way that they point" {
       expect numbers(tab, handle, "transform")[0].is_near(before + step, 1e-6)
     }
   }
+}
+
+test "an arrow key moves nothing while Alt, Ctrl or Meta is held" {
+  tab = open_tab("/")
+  for held in ["alt", "ctrl", "meta"] {
+    tab.press_in("Move the tree", "{held}+up")
+    expect distances(tab) == [9.0, 3.0, 2.3]
+  }
+
+  tab.press_in("Move the tree", "up")
+  expect distances(tab) == [9.1, 3.0, 2.3]
 }
 
 test "the ruler counts meters from the camera" {

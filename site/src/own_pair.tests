@@ -1,7 +1,9 @@
 import test_tabs { BrowserTab, css, open_blank_tab, open_tab, wait }
 import ./names { own, same_size }
-import ./reading { changes, distances, findings, number, numbers, settings }
-import ./steps { say, set_distance, set_focus, set_lens, set_limit, set_notch, set_sensor }
+import ./reading { changes, distances, findings, number, numbers, settings, walk_figures }
+import ./steps {
+  say, set_distance, set_focal_length, set_focus, set_lens, set_limit, set_notch, set_sensor,
+}
 
 with test_tabs
 
@@ -113,6 +115,36 @@ test "nothing differs between a picture and itself, until one letter is replaced
   tab.click("Keep as B")
   expect not tab.is_visible("Nothing differs.")
   expect findings(tab, own)[..2] == ["1,150 µm, 1,150 µm, About the same", "3.2%, 6.4%, More in B"]
+}
+
+// These are 5.05, 5.15, 5.25 and 5.35 cm. Only the third is exact in a float.
+test "an exact half of how much tree is covered reads the same in the essay and in her pair" {
+  (a, b, in_a, in_b) = each((101, 103, "5.0 cm", "5.2 cm"), (105, 107, "5.3 cm", "5.3 cm"))
+  tab = open_tab("/")
+  set_lens(tab, a, 4.0)
+  tab.click("Keep as A")
+  expect walk_figures(tab)[1] == in_a
+  set_focal_length(tab, b)
+  tab.click("Keep as B")
+  expect walk_figures(tab)[1] == in_b
+  expect findings(tab, own)[2] == "{in_a}, {in_b}, About the same"
+}
+
+test "the figures are right for a focus that's beyond the tree, or on it" {
+  tab = open_tab("/")
+  set_focus(tab, 10.0)
+  expect walk_figures(tab) == ["57 µm", "0.5 cm", "1.191 m"]
+  tab.click("Keep as A")
+  set_sensor(tab, :crop)
+  set_focus(tab, 9.0)
+  tab.click("Keep as B")
+  expect findings(tab, own) == [
+    "57 µm, 0 µm, More in A",
+    "0.2%, 0.0%, More in A",
+    "0.5 cm, 0.0 cm, More in A",
+    "1.191 m, 96.3 cm, More in A",
+    "59%, 59%, About the same",
+  ]
 }
 
 test "the section says which letters are missing" {

@@ -31,6 +31,9 @@ pub fn distances(tab: BrowserTab) -> List<F64> {
   tab.texts(css(".readout small span:last-child")).map(text => figure(text))
 }
 
+// The three figures under the essay's walk.
+pub fn walk_figures(tab: BrowserTab) -> List<Text> { tab.texts(css("#walk-figures dd")) }
+
 // The number in a reading such as "3.1 m", "f/2.8" or "1,150 µm circle,".
 pub fn figure(text: Str) -> F64 {
   text.replace("f/", "").replace(",", "").cut(' ').0.to_float() else panic("{text} has no number")

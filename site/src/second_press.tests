@@ -70,6 +70,24 @@ test "pressing again where a shared pair's button was leaves her pair alone, how
   expect tab.is_visible("A and B are missing.")
 }
 
+test "closing by mouse leaves the page where it is, and closing by key scrolls to her pair" {
+  tab = open_with_her_pair(1280, 720, false)
+  tab.visit(his_link)
+  tab.scroll_by(css("html"), 0.0, -300.0)
+  (page_top, section_top) = (tab.bounding_box(css("main")).y, tab.bounding_box(css(shared)).y)
+  expect section_top > 300.0
+  if each(true, false) {
+    tab.click("Close")
+    expect tab.bounding_box(css("main")).y == page_top
+    expect tab.bounding_box(css(own)).y == section_top
+  } else {
+    tab.press_in("Close", "enter")
+    expect 0.0 <= tab.bounding_box(css(own)).y < 100.0
+  }
+
+  expect tab.count(css(shared)) == 0 and tab.is_focused(css(own))
+}
+
 // A second press is never quite on the first, and the browser gives a tap to a button nearby.
 fn with_slack(box: BoundingBox) -> BoundingBox {
   BoundingBox {

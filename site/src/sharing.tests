@@ -3,7 +3,8 @@ import test_tabs { BrowserTab, css, open_tab }
 import ./names { first_portrait, own, shared }
 import ./own_pair { expect_one_framing, expect_one_spot, keep_from_one_spot, keep_with_one_framing }
 import ./reading { changes, settings }
-import ./steps { say, set_limit, set_sensor }
+import ./sayings { Saying }
+import ./steps { say, set_limit, set_opening, set_sensor }
 
 with test_tabs
 
@@ -103,6 +104,15 @@ test "a link that's pasted into the open page leaves the camera as it is" {
   expect settings(tab) == "3 m | f/2.8 | 30 µm | 3 m | 135 mm | Full frame"
 }
 
+test "a link leaves out the query and the fragment that the page was opened with" {
+  tab = open_tab("/?from=newsletter#sayings")
+  tab.click("Keep as A")
+  set_opening(tab, 8.0)
+  tab.click("Keep as B")
+  expect copy_link(tab)
+    == "/#pair=100-020-03000-02300-03000-09000-030-full-100-080-03000-02300-03000-09000-030-full"
+}
+
 test "no link can be copied while a letter is missing" {
   tab = open_tab("/")
   for letter in ["A", "B"] {
@@ -158,4 +168,31 @@ test "no picture borrows another's blur, with every pair open" {
       expect tab.count(css("filter[id={id}]")) == 1
     }
   }
+}
+
+test "all 18 pictures can be open at once, and each layer is blurred by its own filters" {
+  set_time_limit(120s)
+  _ = her_tab()
+  tab = open_tab(his_link())
+  for saying in Saying.all { say(tab, saying, "True") }
+  var photos: List<Text> = ["#picture", "#whole-view"]
+  for section in Saying.all.map(saying => "#saying-{saying.name}") + ["{own}", "{shared}"] {
+    for place in 1..=2 { photos.push("{section} figure:nth-child({place})") }
+  }
+
+  var ids = Set<Text>()
+  for photo in photos {
+    for layer in ["horizon", "tree", "subject", "flower"] {
+      // The painting and then the lights each come just after their filter.
+      for place in [1, 3] {
+        filter = "{photo} .layer-{layer} > filter:nth-child({place})"
+        id = tab.attribute(css(filter), "id") else panic("it has no id")
+        expect tab.attribute(css("{filter} + g"), "filter") == "url(#{id})"
+        ids.add(id)
+      }
+    }
+  }
+
+  expect tab.count(css(".photo")) == 18 and photos.size == 18
+  expect tab.count(css("filter")) == ids.size and tab.count(css("[filter]")) == ids.size
 }

@@ -153,6 +153,20 @@ test "a sideways drag moves a slider or a handle, and a tap sets a slider" {
   expect settings(tab) == "3 m | f/2 | 30 µm | 2.4 m | 66 mm | Half size"
 }
 
+test "a finger that rests on a slider, or is interrupted, moves nothing, and the keys still work" {
+  tab = open_phone()
+  (x, y) = within(bring_in(tab, "Sensor"), 0.03)
+  tab.finger_down(css("main"), x, y + scrolled(tab))
+  wait(1s)
+  expect settings(tab) == first_portrait and tab.value("Sensor") == "2"
+  tab.cancel_touch()
+  expect settings(tab) == first_portrait and tab.value("Sensor") == "2"
+
+  expect swipe(tab, within(bring_in(tab, "Opening"), 0.7), [(0.0, -150.0)]) > 0.0
+  tab.press_in("Opening", "right")
+  expect settings(tab) == "3 m | f/2.2 | 30 µm | 3 m | 100 mm | Full frame"
+}
+
 test "a slanting swipe scrolls if it starts steeper than 45 degrees, and otherwise drags" {
   set_time_limit(120s)
   control = each("Blur limit", "Move the tree")
