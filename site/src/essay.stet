@@ -1,5 +1,6 @@
 // The essay. Each part ends in buttons that work the reader's camera.
 import ./camera
+import ./figures { Figure }
 import ./photo { Photo }
 import ./scene { Thing }
 import ./shot { Shot }
@@ -136,12 +137,9 @@ view Walk() {
       </small>
     </p>
     <dl id="walk-figures">
-      <div><dt>"The tree's blur circle"</dt><dd>{words.microns(@current.blur(:tree))}</dd></div>
-      <div>
-        <dt>"How much tree it covers"</dt>
-        <dd>"{(@current.blur_on_tree() / 10.0).to_fixed(1)} cm"</dd>
-      </div>
-      <div><dt>"Depth of field"</dt><dd>{words.depth(@current.sharp_zone())}</dd></div>
+      <div><dt>{Figure.circle.label}</dt><dd>{Figure.circle.reading(@current)}</dd></div>
+      <div><dt>"How much tree it covers"</dt><dd>{Figure.tree_covered.reading(@current)}</dd></div>
+      <div><dt>{Figure.depth.label}</dt><dd>{Figure.depth.reading(@current)}</dd></div>
     </dl>
     <p>
       "The circles swell, as one half of the club promised. But the tree swells just as fast, "

@@ -1,7 +1,8 @@
-// The five figures that are given for a reader's pair, and the verdict on each.
+// The five figures that the page gives for a picture, and the verdict on each for a pair. The
+// essay, the sayings and a reader's pair all take them from here.
 import fields
-import ./measure { Prediction }
 import ./numerals { Amount, amount_in, read_number, tenths, whole, with_unit }
+import ./scene { Thing }
 import ./shot { Shot }
 import ./words
 
@@ -35,19 +36,31 @@ fn Figure.amount(self, shot: Shot) -> Amount? {
   match self {
     :circle => shot.blur(:tree)
     :circle_share => (2 * shot.blur(:tree) + shot.sensor.width) / (2 * shot.sensor.width)
-    :tree_covered => digits_in(Prediction.less_detail.reading(shot))
+    :tree_covered => nearest_tenths(shot.blur_on_tree() / 10.0)
     :depth => try shot.sharp_zone().depth()
-    :tree_height => digits_in(Prediction.looming_tree.reading(shot))
+    :tree_height =>
+      nearest_whole(100.0 * (apparent_height(shot, :tree) / apparent_height(shot, :subject)))
   }
 }
 
-// The sayings write two figures from floats. Rounding those again could come out a step away, so
-// this takes the digits that they wrote.
-fn digits_in(reading: Str) -> Amount {
-  reading.bytes.filter(c => c.is_digit()).parse_digits(10) else panic("{reading} has no digits")
+fn apparent_height(shot: Shot, thing: Thing) -> F64 {
+  top = thing.outline().map(shape => shape.top + shape.radius).max()
+    else panic("an outline is empty")
+  F64(top) / F64(shot.distance(thing))
 }
 
-fn Figure.reading(self, shot: Shot) -> Text {
+fn nearest_whole(value: F64) -> Amount {
+  value.round().to_int(low: 0) else panic("{value} isn't an amount")
+}
+
+// Rounds as `to_fixed(1)` does. The float for 5.05 is a little under it, but ten times that float
+// is rounded up to 50.5. `mul_add` doesn't round its product, so it can tell.
+fn nearest_tenths(value: F64) -> Amount {
+  count = nearest_whole(10.0 * value)
+  if value.mul_add(10.0, 0.5 - F64(count)) < 0.0 { count - 1 } else { count }
+}
+
+pub fn Figure.reading(self, shot: Shot) -> Text {
   claim match @amount(shot) {
     none => self == :depth and result == "endless"
     some(amount) => if self == :depth and amount == 0 {
@@ -67,14 +80,26 @@ fn Figure.reading(self, shot: Shot) -> Text {
   }
 }
 
-// Whether one amount is enough more than another to be called so.
+// It takes at least a tenth more before anyone at the club would notice.
+pub fn is_noticeably_more(larger: Int, smaller: Int) -> Bool {
+  larger > smaller and larger - smaller >= smaller.ceil_div(10)
+}
+
+// That rule for a figure's amounts, where a depth can also be endless or too thin to measure.
 fn Figure.is_more(self, one: Amount?, other: Amount?) -> Bool {
   smaller = other else return false
   larger = one else return true
 
   // A depth of zero is written "under 2 mm", so it may be as much as a depth of 0.2 cm.
   if self == :depth and smaller == 0 { return larger > 2 }
-  larger > smaller and larger - smaller >= smaller.ceil_div(10)
+  is_noticeably_more(larger, smaller)
+}
+
+// This goes by the figures as they're written, so that a reader can check it.
+pub fn Figure.verdict(self, a: Shot, b: Shot) -> Verdict {
+  (in_a, in_b) = (@amount(a), @amount(b))
+  if @is_more(in_a, in_b) { return :more_in_a }
+  if @is_more(in_b, in_a) { :more_in_b } else { :same }
 }
 
 // A row of the table that the reader sees.
@@ -96,16 +121,7 @@ pub fn Figure.finding(self, a: Shot, b: Shot) -> Finding {
       and (result.verdict != "More in B" or in_b > in_a)
   }
 
-  (in_a, in_b) = (@amount(a), @amount(b))
-  verdict: Verdict = if @is_more(in_a, in_b) {
-    :more_in_a
-  } else if @is_more(in_b, in_a) {
-    :more_in_b
-  } else {
-    :same
-  }
-
-  Finding { figure: @label, a: @reading(a), b: @reading(b), verdict: verdict.label }
+  Finding { figure: @label, a: @reading(a), b: @reading(b), verdict: @verdict(a, b).label }
 }
 
 pub proof fn swapping_only_swaps_the_verdict(figure: Figure, a: Shot, b: Shot) {

@@ -1,5 +1,6 @@
 import ./bench { first_shot }
 import ./optics { FNumber, Lens }
+import ./prediction { Prediction }
 import ./shot { portrait }
 
 fn line(figure: Figure, a: Shot, b: Shot) -> Text {
@@ -71,12 +72,25 @@ test "two zeros are about the same, and anything beats one" {
 }
 
 test "four of the figures read as in the sayings" (taken: Shot) {
-  for (figure, prediction) in [
-    (Figure.circle, Prediction.more_blur),
-    (Figure.tree_covered, Prediction.less_detail),
-    (Figure.depth, Prediction.more_depth),
-    (Figure.tree_height, Prediction.looming_tree),
+  height = apparent_height(taken, :tree) / apparent_height(taken, :subject)
+  for (figure, written) in [
+    (Figure.circle, words.microns(taken.blur(:tree))),
+    (Figure.tree_covered, "{(taken.blur_on_tree() / 10.0).to_fixed(1)} cm"),
+    (Figure.depth, words.depth(taken.sharp_zone())),
+    (Figure.tree_height, "{(100.0 * height).to_fixed(0)}%"),
   ] {
-    expect figure.label == prediction.label and figure.reading(taken) == prediction.reading(taken)
+    expect figure.reading(taken) == written
+    for prediction in [Prediction.more(figure), Prediction.less(figure)] {
+      expect prediction.label() == figure.label and prediction.reading(taken) == written
+    }
+  }
+}
+
+test "every half of a tenth up to 500, and the floats beside it, are rounded as to_fixed does" {
+  for count in 0..5000 {
+    half = (F64(count) + 0.5) / 10.0
+    for value in [half.nextafter(0.0), half, half.nextafter(1000.0)] {
+      expect tenths(nearest_tenths(value)) == value.to_fixed(1)
+    }
   }
 }

@@ -2,7 +2,7 @@
 import extra/data_table
 import ./comparison { Setting }
 import ./figures { Figure, Verdict }
-import ./measure { Prediction }
+import ./prediction as measure { Prediction }
 import ./photo { Photo }
 import ./sayings { Trial }
 import ./shot { Shot }
@@ -96,7 +96,7 @@ view Print(letter: Str, measured: Prediction?, shot: Shot, other: Shot, number: 
     <ZoneStrip shot={shot} other={other}/>
     <figcaption>
       if measured is some(prediction) {
-        <p class="measured">"{prediction.label} "<b>{prediction.reading(shot)}</b></p>
+        <p class="measured">"{prediction.label()} "<b>{prediction.reading(shot)}</b></p>
       }
       <p class="sharp-things">
         "The green zone is {words.extent(shot.sharp_zone())}, so {words.sharp_things(shot)}."

@@ -1,6 +1,6 @@
 // The club's sayings, and the pairs of pictures that put each one to the test.
 import ./comparison { Setting }
-import ./measure { Prediction }
+import ./prediction { Prediction }
 import ./optics { Lens }
 import ./shot { Shot, portrait }
 
@@ -44,7 +44,7 @@ const long_lens: List<Trial> = [
   Trial {
     title: "Same spot and f-number",
     held: [:distance, :f_number],
-    prediction: :more_blur,
+    prediction: :more(:circle),
     a: portrait(50, 20, 3000),
     b: portrait(135, 20, 3000),
     lesson: "The long lens wins twice. It magnifies the blur along with everything else, and at "
@@ -53,7 +53,7 @@ const long_lens: List<Trial> = [
   Trial {
     title: "Same framing and f-number",
     held: [:framing, :f_number],
-    prediction: :more_blur,
+    prediction: :more(:circle),
     a: portrait(50, 20, 1500),
     b: portrait(200, 20, 6000),
     lesson: "Walk back until Mabel is the same size, and the long lens still makes bigger "
@@ -62,7 +62,7 @@ const long_lens: List<Trial> = [
   Trial {
     title: "Measured against the tree",
     held: [:framing, :f_number],
-    prediction: :less_detail,
+    prediction: :more(:tree_covered),
     a: portrait(50, 20, 1500),
     b: portrait(200, 20, 6000),
     lesson: "These are the same two pictures. The tree has grown as much as the circles have, "
@@ -71,7 +71,7 @@ const long_lens: List<Trial> = [
   Trial {
     title: "Same framing and opening",
     held: [:framing, :opening],
-    prediction: :more_blur,
+    prediction: :more(:circle),
     a: portrait(50, 20, 1500),
     b: portrait(200, 80, 6000),
     lesson: "Give both lenses a hole of the same width, and the long one blurs less. It was the "
@@ -83,7 +83,7 @@ const compression: List<Trial> = [
   Trial {
     title: "Same spot",
     held: [:distance],
-    prediction: :looming_tree,
+    prediction: :more(:tree_height),
     a: portrait(50, 160, 6000),
     b: portrait(200, 160, 6000),
     lesson: "B is the box in A, enlarged. The proportions are the same, and so are the "
@@ -92,7 +92,7 @@ const compression: List<Trial> = [
   Trial {
     title: "Same framing",
     held: [:framing],
-    prediction: :looming_tree,
+    prediction: :more(:tree_height),
     a: portrait(50, 160, 1500),
     b: portrait(200, 160, 6000),
     lesson: "Now the tree looms, but your feet did that. In A it's five times as far away as "
@@ -104,7 +104,7 @@ const stopping_down: List<Trial> = [
   Trial {
     title: "Same lens, spot and limit",
     held: [:focal_length, :distance, :limit],
-    prediction: :more_depth,
+    prediction: :more(:depth),
     a: portrait(70, 20, 3000),
     b: portrait(70, 220, 3000),
     lesson: "Thinner cones make smaller circles, so things can stand farther from the focus "
@@ -113,7 +113,7 @@ const stopping_down: List<Trial> = [
   Trial {
     title: "But step closer",
     held: [:focal_length, :limit],
-    prediction: :more_depth,
+    prediction: :more(:depth),
     a: portrait(70, 40, 5000),
     b: portrait(70, 80, 1500),
     lesson: "Doubling the f-number roughly doubles the depth, but halving the distance roughly "
@@ -122,7 +122,7 @@ const stopping_down: List<Trial> = [
   Trial {
     title: "But print it larger",
     held: [:focal_length, :distance],
-    prediction: :more_depth,
+    prediction: :more(:depth),
     a: portrait(70, 40, 5000),
     b: Shot { ..portrait(70, 80, 5000), limit: 10 },
     lesson: "The circles are half as wide, but a print that's three times as large needs a "
@@ -134,7 +134,7 @@ const wide_lens: List<Trial> = [
   Trial {
     title: "Same spot and f-number",
     held: [:distance, :f_number],
-    prediction: :more_depth,
+    prediction: :more(:depth),
     a: portrait(150, 40, 4500),
     b: portrait(50, 40, 4500),
     lesson: "The wide lens makes everything smaller, including the blur, and its opening is "
@@ -143,7 +143,7 @@ const wide_lens: List<Trial> = [
   Trial {
     title: "Same framing and f-number",
     held: [:framing, :f_number],
-    prediction: :more_depth,
+    prediction: :more(:depth),
     a: portrait(150, 40, 4500),
     b: portrait(50, 40, 1500),
     lesson: "Walk in until Mabel is the same size, and the advantage is gone. The tree looks "
@@ -155,7 +155,7 @@ const big_sensor: List<Trial> = [
   Trial {
     title: "Same lens and spot",
     held: [:focal_length, :f_number, :distance],
-    prediction: :less_depth,
+    prediction: :less(:depth),
     a: Shot { ..portrait(70, 20, 4000), sensor: :half },
     b: portrait(70, 20, 4000),
     lesson: "The light doesn't know how big the sensor is. It makes the same circles, and the "
@@ -165,7 +165,7 @@ const big_sensor: List<Trial> = [
   Trial {
     title: "Similar view, same f-number",
     held: [:f_number, :distance],
-    prediction: :less_depth,
+    prediction: :less(:depth),
     a: small_camera,
     b: portrait(100, 20, 3000),
     lesson: "For nearly the same view, the bigger sensor needs twice the lens, with twice the "
@@ -175,7 +175,7 @@ const big_sensor: List<Trial> = [
   Trial {
     title: "Similar view, same opening",
     held: [:opening, :distance],
-    prediction: :less_depth,
+    prediction: :less(:depth),
     a: small_camera,
     b: portrait(100, 40, 3000),
     lesson: "Look through the same hole from the same spot, and you get nearly the same "

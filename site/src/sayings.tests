@@ -1,3 +1,5 @@
+import ./figures { Figure }
+
 expect Saying.all.map(saying => saying.is_true()) == [true, false, true, true, false, false]
 
 test "every saying has a trial where it holds, and one where it fails" (saying: Saying) {
@@ -49,12 +51,34 @@ test "no verdict depends on how the sharp zone is rounded" (saying: Saying) {
   for trial in saying.trials() {
     (a, b) = (exact_depths(trial.a), exact_depths(trial.b))
     exact = match trial.prediction {
-      :more_depth => b.1 >= 1.1 * a.1
-      :less_depth => a.1 >= 1.1 * b.1
+      :more(:depth) => b.1 >= 1.1 * a.1
+      :less(:depth) => a.1 >= 1.1 * b.1
       :third_in_front => [a, b].all(((front, depth)) => 1.0 / 1.1 < 3.0 * front / depth < 1.1)
-      :more_blur | :less_detail | :looming_tree => continue
+      else => continue
     }
 
     expect trial.holds() == exact
+  }
+}
+
+// A figure for the tree by similar triangles, with no rounding. Its unit doesn't matter here.
+fn exact_for_tree(figure: Figure, taken: Shot) -> F64? {
+  (f, focus) = (F64(taken.lens.focal_length), F64(taken.lens.focus))
+  (subject, tree) = (F64(taken.viewpoint.subject), F64(taken.viewpoint.tree))
+  covered = f / F64(taken.lens.f_number) * (tree - focus).abs() / focus
+  match figure {
+    :circle => covered * f * focus / (focus - f) / tree
+    :tree_covered => covered
+    :tree_height => subject / tree
+    :circle_share | :depth => none
+  }
+}
+
+test "no verdict depends on how a figure for the tree is rounded" (saying: Saying) {
+  for trial in saying.trials() {
+    :more(figure) = trial.prediction else continue
+    if exact_for_tree(figure, trial.a) is some(a) and exact_for_tree(figure, trial.b) is some(b) {
+      expect trial.holds() == (b >= 1.1 * a)
+    }
   }
 }

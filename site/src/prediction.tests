@@ -3,22 +3,22 @@ import ./shot { portrait }
 test "a difference of exactly a tenth counts, and a smaller one doesn't" {
   (a, b, c) = (portrait(50, 190, 3000), portrait(50, 180, 3000), portrait(50, 175, 3000))
   expect [a, b, c].map(one => one.blur(:tree)) == [30, 32, 33]
-  expect Prediction.more_blur.holds(a, c)
-  expect not Prediction.more_blur.holds(a, b) and not Prediction.more_blur.holds(c, a)
+  expect Prediction.more(:circle).holds(a, c)
+  expect not Prediction.more(:circle).holds(a, b) and not Prediction.more(:circle).holds(c, a)
 }
 
 test "a tenth more depth counts, whichever picture comes first" {
   [a, b, c] = [29, 31, 32].map(limit => Shot { ..portrait(100, 20, 3000), limit })
     else panic("there are three")
-  expect [a, b, c].map(one => Prediction.more_depth.reading(one)) == ["10 cm", "10.6 cm", "11 cm"]
-  expect Prediction.more_depth.holds(a, c) and Prediction.less_depth.holds(c, a)
-  expect not Prediction.more_depth.holds(a, b) and not Prediction.less_depth.holds(b, a)
+  expect [a, b, c].map(one => Prediction.more(:depth).reading(one)) == ["10 cm", "10.6 cm", "11 cm"]
+  expect Prediction.more(:depth).holds(a, c) and Prediction.less(:depth).holds(c, a)
+  expect not Prediction.more(:depth).holds(a, b) and not Prediction.less(:depth).holds(b, a)
 }
 
 test "an endless zone is deeper than any other, and never has a third in front" {
   (shallow, endless) = (portrait(50, 80, 3500), portrait(24, 220, 3000))
-  expect Prediction.more_depth.holds(shallow, endless)
-  expect not Prediction.more_depth.holds(endless, endless)
+  expect Prediction.more(:depth).holds(shallow, endless)
+  expect not Prediction.more(:depth).holds(endless, endless)
   expect not Prediction.third_in_front.holds(shallow, endless)
 }
 
