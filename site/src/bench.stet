@@ -63,14 +63,18 @@ pub const first_shot = shot.portrait(100, 20, 3000)
 
 const middle_of_garden = farthest / 2
 
-// Sets up a shot, with Mabel as near the middle of the garden as it allows.
+// Where the camera stands for a shot, with Mabel as near the middle of the garden as it allows.
+fn place_for(shot: Shot) -> Distance {
+  needed = max(shot.viewpoint.tree, shot.lens.focus)
+  (middle_of_garden + shot.viewpoint.subject).clamp(needed, farthest)
+}
+
 pub fn Bench.new(shot: Shot) -> Bench {
   claim never panics
   claim terminates
   claim result.shot == shot and result.framing is none and result.scaling is none
 
-  needed = max(shot.viewpoint.tree, shot.lens.focus)
-  Bench { shot, camera_place: (middle_of_garden + shot.viewpoint.subject).clamp(needed, farthest) }
+  Bench { shot, camera_place: place_for(shot) }
 }
 
 pub fn Bench.value(self, control: Control) -> Int {
@@ -142,6 +146,12 @@ pub fn Bench.loaded(self, shot: Shot) -> Bench {
   bench
 }
 
+// The same, but she keeps her limit, and what it's scaled from.
+pub fn Bench.loaded_with_her_limit(self, shot: Shot) -> Bench {
+  limit = @limit_on(shot.sensor)
+  Bench { ..self, shot: Shot { ..shot, limit }, camera_place: place_for(shot), framing: none }
+}
+
 // The limit that the camera would have with this sensor.
 pub fn Bench.limit_on(self, sensor: Sensor) -> BlurLimit {
   claim never panics
@@ -154,22 +164,6 @@ pub fn Bench.limit_on(self, sensor: Sensor) -> BlurLimit {
 
   chosen = @scaling else return @shot.limit
   chosen.limit_on(sensor)
-}
-
-// The most that the camera can take in from where it stands, with as little blur as it can have.
-pub fn Bench.widest_view(self) -> Shot {
-  claim never panics
-  claim terminates
-  claim result.viewpoint == @shot.viewpoint and result.sensor == :full
-  claim result.lens == Lens { focal_length: 24, f_number: 220, focus: @shot.lens.focus }
-
-  // A thing in it is sharp just when it fits the limit that she'd get by choosing full frame.
-  claim @adjusted(:sensor, Int(Sensor.full)) is some(chosen) and every thing: Thing {
-    result.is_sharp(thing) == (result.blur(thing) <= chosen.shot.limit)
-  }
-
-  lens = Lens { ..@shot.lens, focal_length: 24, f_number: 220 }
-  Shot { lens, viewpoint: @shot.viewpoint, sensor: :full, limit: @limit_on(:full) }
 }
 
 // The bench once a control has this value, or none if the lens or the garden doesn't allow it.
@@ -281,64 +275,6 @@ pub fn Bench.adjusted(self, control: Control, value: Int) -> Bench? {
   Bench { shot, camera_place: @camera_place, framing, scaling }
 }
 
-// The lenses that can frame Mabel as the first portrait does. A shorter one would have to stand too
-// near the hollyhock.
-pub type PortraitLens = Int where 37 <= it <= 200
-
-// The bench from which the essay's walk to this lens sets out. If the reader's own changes have put
-// the first portrait out of reach, it starts over from there, but she keeps her limit. If that's
-// following the sensor, it follows it to full frame.
-pub fn Bench.ready_to_walk(self, focal_length: PortraitLens) -> Bench {
-  claim never panics
-  claim terminates
-
-  // Whatever she did before, the walk ends on the first portrait's framing and garden, with her
-  // limit.
-  spec mabel = 30 * focal_length
-  claim result.adjusted(:focal_length, focal_length) is some(end)
-    and end.shot.lens.focal_length == focal_length
-    and end.shot.lens.focus == mabel
-    and end.shot.viewpoint.subject == mabel
-    and end.shot.viewpoint.flower == mabel - 700
-    and end.shot.viewpoint.tree == mabel + 6000
-    and end.shot.sensor == :full
-    and end.shot.limit == @limit_on(:full)
-
-  // Like any other change of sensor, it leaves her own sensor's limit there for her to go back to.
-  claim result.scaling == @scaling and result.limit_on(@shot.sensor) == @shot.limit
-
-  // She loses her own settings only if she has to.
-  spec now = @shot.viewpoint
-  spec can_go_on = now.flower == now.subject - 700
-    and now.tree == now.subject + 6000
-    and @shot.sensor == :full
-    and focal_length * now.subject / @shot.lens.focal_length == mabel
-    and @has_room_at(mabel)
-  claim if can_go_on {
-    result.shot == Shot { ..@shot, lens: Lens { ..@shot.lens, focus: now.subject } }
-      and result.camera_place == @camera_place
-  } else {
-    result.shot == Shot { ..first_shot, limit: @limit_on(:full) }
-  }
-
-  distance = focal_length * first_shot.viewpoint.subject / first_shot.lens.focal_length
-  portrait = shot.portrait(focal_length, @shot.lens.f_number, distance)
-  var start = copy self
-  start.keep_framing(true)
-  if start.adjusted(:focal_length, focal_length)?.shot != Shot { ..portrait, limit: @shot.limit } {
-    start = Bench { ..Bench(Shot { ..first_shot, limit: @limit_on(:full) }), scaling: @scaling }
-    start.keep_framing(true)
-  }
-
-  start
-}
-
-// Trying another sensor never changes what's said of the widest view, which stays on full frame.
-pub proof fn no_sensor_changes_the_widest_view(bench: Bench, sensor: Sensor) {
-  claim bench.adjusted(:sensor, Int(sensor)) is some(after)
-    and after.widest_view() == bench.widest_view()
-}
-
 pub proof fn a_control_takes_the_value_that_it_has(bench: Bench, control: Control) {
   claim bench.adjusted(control, bench.value(control)) is not none
 
@@ -396,7 +332,7 @@ spec fn Bench.allows_lens(self, focal_length: Int) -> Bool {
 }
 
 // Whether the camera can stand this far from Mabel: clear of the hollyhock, and in the garden.
-spec fn Bench.has_room_at(self, distance: Int) -> Bool {
+pub spec fn Bench.has_room_at(self, distance: Int) -> Bool {
   @place(:flower) + closest <= @place(:subject) + distance <= farthest
 }
 

@@ -1,6 +1,6 @@
 import ./notches
 
-fn moved(bench: Bench, control: Control, value: Int) -> Bench {
+pub fn moved(bench: Bench, control: Control, value: Int) -> Bench {
   bench.adjusted(control, value) else panic("{control.name} refused {value}")
 }
 
@@ -60,7 +60,7 @@ test "a kept framing holds Mabel's size to half a percent" (before: [Drag; 4], a
   }
 }
 
-fn scaled(limit: BlurLimit, sensor: Sensor) -> Bench {
+pub fn scaled(limit: BlurLimit, sensor: Sensor) -> Bench {
   var bench = Bench(Shot { ..first_shot, limit, sensor })
   bench.scale_limit(true)
   bench
@@ -88,10 +88,4 @@ test "the scaling goes on from a shot that's loaded, if it was on" {
   small = Shot { ..first_shot, sensor: :half }
   expect scaled(10, :full).loaded(small) == scaled(30, :half)
   expect Bench(first_shot).loaded(small) == Bench(small)
-}
-
-test "a walk that starts over scales the limit to full frame, and can give hers back" {
-  start = scaled(60, :half).ready_to_walk(200)
-  expect start.shot == Shot { ..first_shot, limit: 100 }
-  expect moved(moved(start, :focal_length, 200), :sensor, 0).shot.limit == 60
 }

@@ -1,7 +1,8 @@
 // The state of the reader's camera. Every slider, handle and button changes it through this file.
-import ./bench { Bench, Control, PortraitLens, first_shot }
+import ./bench { Bench, Control, first_shot }
 import ./notches
 import ./optics { FNumber, FocalLength }
+import ./portrait_walk { PortraitLens }
 import ./scene { Thing }
 import ./shot { Sensor, Shot }
 import ./words
@@ -80,7 +81,7 @@ pub action play(move: Move) {
       (Control.focal_length, focal_length, 1500ms)
     }
     :walk(focal_length) => {
-      @setup = @setup.ready_to_walk(focal_length)
+      @setup = portrait_walk.starting_point(@setup, focal_length)
       (Control.focal_length, focal_length, 2s)
     }
   }

@@ -4,6 +4,7 @@ import ./figures { Figure }
 import ./photo { Photo }
 import ./scene { Thing }
 import ./shot { Shot }
+import ./widest_view
 import ./words
 
 pub view Essay() {
@@ -85,7 +86,7 @@ view Limit() {
 }
 
 view Zoom() {
-  live widest = camera.setup.widest_view()
+  live widest = widest_view.of(camera.setup)
 
   <section>
     <h2>"Zoom, and stand still"</h2>

@@ -1,7 +1,6 @@
 import test_tabs { css, open_tab }
 import ./names { scale }
 import ./reading { settings }
-import ./shot { Sensor }
 import ./steps { set_focal_length, set_focus, set_limit, set_sensor }
 
 with test_tabs
