@@ -47,7 +47,7 @@ view Workbench() {
       <figcaption>"Drag the lens, its opening or a subject. This isn't to scale."</figcaption>
     </figure>
     <figure class="picture" id="picture" tabindex="-1">
-      <Photo shot={camera.current} number={0}/>
+      <Photo shot={camera.current}/>
       <figcaption>"From here, in or out of frame, {words.overlaps(camera.current)}."</figcaption>
     </figure>
     <Readouts/>

@@ -95,7 +95,7 @@ view Zoom() {
       "but it can't see round anything. Whatever the hollyhock hides of Mabel's sleeve stays hidden."
     </p>
     <figure id="whole-view">
-      <Photo shot={@widest} number={1} framed={camera.current}/>
+      <Photo shot={@widest} framed={camera.current}/>
       <figcaption>
         "The widest view from here. Your picture "
         if @widest.crop_to(camera.current) is none { "takes in all of it." } else { "is the box." }

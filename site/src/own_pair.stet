@@ -8,7 +8,6 @@ import ./jumps
 import ./kept { Letter }
 import ./link
 import ./pair { ReaderPair }
-import ./sayings { Saying }
 import ./shot { Shot }
 
 // It's counted, so that a second press is announced even though its words are the same.
@@ -72,7 +71,6 @@ pub view OwnPair() {
       (some(a), some(b)) => <ReaderPair
         a={a}
         b={b}
-        number={Saying.all.size + 1}
         on.borrow={jumps.borrow(value, "own-pair", "Back to your pair")}
       />
       (some(_), none) => <Missing which="B is missing." buttons="“Keep as B”"/>
@@ -138,7 +136,6 @@ pub view SharedPair() {
       <ReaderPair
         a={a}
         b={b}
-        number={Saying.all.size + 2}
         on.borrow={jumps.borrow(value, "shared-pair", "Back to the shared pair")}
       />
     </section>

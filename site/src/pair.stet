@@ -10,11 +10,10 @@ import ./words
 import ./zone_strip { ZoneStrip }
 
 // One trial of a saying, with what was measured and what that teaches.
-pub view TrialPair(trial: Trial, number: Int, on.borrow: Shot, on.adopt) {
+pub view TrialPair(trial: Trial, on.borrow: Shot, on.adopt) {
   <Pair
     a={trial.a}
     b={trial.b}
-    number={number}
     measured={trial.prediction}
     held={trial.held}
     on.borrow={on.borrow(value)}
@@ -39,11 +38,11 @@ const figure_columns = [
 ]
 
 // Two pictures that a reader chose, with five figures in place of a lesson.
-pub view ReaderPair(a: Shot, b: Shot, number: Int, on.borrow: Shot) {
+pub view ReaderPair(a: Shot, b: Shot, on.borrow: Shot) {
   live findings = Figure.all.map(figure => figure.finding(a, b))
   live table = data_table.table(@findings, finding => finding.figure, figure_columns)
 
-  <Pair a={a} b={b} number={number} on.borrow={on.borrow(value)}>
+  <Pair a={a} b={b} on.borrow={on.borrow(value)}>
     <div class="figures">
       <data_table.Table table={@table} label="Five figures" cards={false}>
         view cell(finding, field) {
@@ -56,42 +55,26 @@ pub view ReaderPair(a: Shot, b: Shot, number: Int, on.borrow: Shot) {
   </Pair>
 }
 
-// `number` has to be 1 or more, and unique among the pairs on the page. The children go under the
-// pictures, and the settings in `held` stand out.
+// The children go under the pictures, and the settings in `held` stand out.
 view Pair(
   a: Shot,
   b: Shot,
-  number: Int,
   measured: Prediction? = none,
   held: [Setting] = [],
   children: view(),
   on.borrow: Shot,
 ) {
   <div class="pair">
-    <Print
-      letter="A"
-      measured={measured}
-      shot={a}
-      other={b}
-      number={2 * number}
-      on.borrow={on.borrow(a)}
-    />
-    <Print
-      letter="B"
-      measured={measured}
-      shot={b}
-      other={a}
-      number={2 * number + 1}
-      on.borrow={on.borrow(b)}
-    />
+    <Print letter="A" measured={measured} shot={a} other={b} on.borrow={on.borrow(a)}/>
+    <Print letter="B" measured={measured} shot={b} other={a} on.borrow={on.borrow(b)}/>
     children()
     <Ledger a={a} b={b} held={held}/>
   </div>
 }
 
-view Print(letter: Str, measured: Prediction?, shot: Shot, other: Shot, number: Int, on.borrow) {
+view Print(letter: Str, measured: Prediction?, shot: Shot, other: Shot, on.borrow) {
   <figure>
-    <Photo shot={shot} number={number} framed={other}/>
+    <Photo shot={shot} framed={other}/>
     <span class="letter">{letter}</span>
     <ZoneStrip shot={shot} other={other}/>
     <figcaption>

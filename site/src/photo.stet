@@ -8,9 +8,8 @@ import ./words
 const width = 600.0
 const height = 400.0
 
-// `number` has to be unique on the page, since the picture's filters are named after it. With
-// `framed`, it outlines what that shot takes in, if it's a narrower view from the same spot.
-pub view Photo(shot: Shot, number: Int, framed: Shot? = none) {
+// With `framed`, it outlines what that shot takes in, if it's a narrower view from the same spot.
+pub view Photo(shot: Shot, framed: Shot? = none) {
   live units_a_millimeter = width / F64(shot.sensor.width)
 
   <svg
@@ -21,7 +20,6 @@ pub view Photo(shot: Shot, number: Int, framed: Shot? = none) {
   >
     <Layer
       name="horizon"
-      number={10 * number + Thing.all.size}
       scale={shot.lens.sensor_distance() / 1000.0 * @units_a_millimeter}
       level={0}
       blur={shot.lens.horizon_blur() * @units_a_millimeter}
@@ -32,7 +30,6 @@ pub view Photo(shot: Shot, number: Int, framed: Shot? = none) {
     for thing in Thing.all.reversed() {
       <Layer
         name={thing.name}
-        number={10 * number + Int(thing)}
         scale={shot.lens.magnification(shot.distance(thing)) * @units_a_millimeter}
         level={eye_level}
         blur={F64(shot.blur(thing)) / 1000.0 * @units_a_millimeter}
@@ -55,26 +52,22 @@ pub view Photo(shot: Shot, number: Int, framed: Shot? = none) {
 
 // Draws a painting and its lights, with the height `level` in the middle of the picture. `blur` is
 // the width of the blur circle, in the picture's units.
-view Layer(
-  name: Str,
-  number: Int,
-  scale: F64,
-  level: Int,
-  blur: F64,
-  lit: [Light],
-  children: view(),
-) {
+view Layer(name: Str, scale: F64, level: Int, blur: F64, lit: [Light], children: view()) {
+  // Ids are shared by the whole page, so each layer draws a number of its own for its filters. A
+  // UUID won't do, since `url(#…)` only takes numbers in its holes.
+  var number = Random.below(1_000_000_000_000_000)
+
   live placement = "scale({scale} {-scale}) translate(0 {-level})"
   live smallest_light = scale * (lit.map(light => light.width).min() else 0.0)
 
   <g class="layer-{name}">
-    <Softening id="paint-{number}" blur={blur}/>
-    <g filter="url(#paint-{number})"><g class="paint" transform={@placement}>children()</g></g>
+    <Softening id="paint-{@number}" blur={blur}/>
+    <g filter="url(#paint-{@number})"><g class="paint" transform={@placement}>children()</g></g>
 
     // A round light that's spread over a circle is as wide as the larger of the two, and its edge
     // is as soft as the smaller.
-    <Softening id="lights-{number}" blur={min(blur, @smallest_light)}/>
-    <g class="lights" filter="url(#lights-{number})">
+    <Softening id="lights-{@number}" blur={min(blur, @smallest_light)}/>
+    <g class="lights" filter="url(#lights-{@number})">
       <g transform={@placement}>
         for i, light in lit key i {
           across = max(light.width, blur / scale)

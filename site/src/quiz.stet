@@ -100,7 +100,6 @@ view Trials(saying: Saying) {
     shown = saying.trials()[@chosen]
     <TrialPair
       trial={shown}
-      number={Int(saying) + 1}
       on.borrow={jumps.borrow(value, "saying-{saying.name}", "Back to the saying")}
       on.adopt={jumps.adopt(shown.a, shown.b)}
     />
