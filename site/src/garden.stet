@@ -1,10 +1,10 @@
 // Draws the garden from the side and to scale, with the photographer, her view and the sharp zone.
 import ./bench { Control }
 import ./camera
-import ./handles { DragArea, Handle, Knob }
+import ./handles { DragArea, Drawing, Handle, Knob }
 import ./lights
 import ./outline { eye_level }
-import ./rays { Point }
+import ./point { Point }
 import ./scene { Thing }
 import ./words
 
@@ -19,8 +19,7 @@ live camera_x = far_end_x + scale * F64(camera.setup.camera_place)
 
 fn x_of(distance: Int) -> F64 { @camera_x - scale * F64(distance) }
 
-fn drag(to: (Control, Point)?) {
-  (control, point) = to else return
+fn drag(control: Control, point: Point) {
   span = if control == :walk {
     point.x - x_of(camera.current.distance(:subject))
   } else {
@@ -34,14 +33,13 @@ pub view Garden() {
   live zone = camera.current.sharp_zone()
 
   <figure>
-    <svg
+    <Drawing
       class="drawing"
       id="garden"
-      viewBox="0 0 {width} {height}"
-      role="group"
+      width={width}
+      height={height}
       aria-label="The garden from the side"
-      on.pointermove={drag(handles.dragged(event, width))}
-      on.pointerup={drag(handles.dropped(event, width))}
+      on.pull={drag(value.0, value.1)}
     >
       <FieldOfView/>
       far_x = max(0.0, @zone.far.map(far => x_of(far)) else 0.0)
@@ -55,7 +53,7 @@ pub view Garden() {
       <Handle control={:focus} label="The plane of focus" x={focus_x} y={0.0}>
         <Knob y={16.0} text="focus" half_width={34.0}/>
       </Handle>
-    </svg>
+    </Drawing>
     <figcaption id="zone">
       <b>"Sharp from {words.extent(@zone)}"</b>
       ", so the depth of field is {words.depth(@zone)}. Drag anything here."

@@ -2,7 +2,7 @@
 import ./bench { Control }
 import ./camera
 import ./notches
-import ./rays { Point }
+import ./point { Point }
 import ./swipe { Swipe }
 
 // A drag that's under way. It's measured from its start, so a handle doesn't jump when it's taken
@@ -11,40 +11,44 @@ data Grip { control: Control, handle_start: Point, swipe: Swipe }
 
 var grip: Grip? = none
 
-// The control that this pointer is dragging, and where it has got to in a drawing of this width.
-pub fn dragged(event: PointerEvent, width: F64) -> (Control, Point)? {
-  edit held = try @grip
-  if held.swipe.pointer != event.id { return none }
-  held.swipe.follow(event)
-  if held.swipe.intent == :drag { held.place(event, width) } else { none }
-}
-
-// Lets go of a handle. A finger that only nudged it sideways hasn't moved it yet, so this then
-// gives what `dragged` would have.
-pub fn dropped(event: PointerEvent, width: F64) -> (Control, Point)? {
-  if @grip?.swipe.pointer != event.id { return none }
-  held = try @grip.take()
-  is_nudge = held.swipe.intent == :undecided and held.swipe.is_sideways(event)
-  if is_nudge { held.place(event, width) } else { none }
-}
-
-fn Grip.place(self, event: PointerEvent, width: F64) -> (Control, Point) {
-  scale = width / event.width
-  Point { x, y } = @swipe.travel(event)
-  (@control, Point { x: @handle_start.x + x * scale, y: @handle_start.y + y * scale })
-}
-
 fn take_hold(event: PointerEvent, control: Control, handle_start: Point) {
   if event.button != 0 { return }
-  var swipe = Swipe(event)
-
-  // The opening's knob goes up and down, so it's dragged whichever way the finger goes.
-  if control == :opening and swipe.intent == :undecided { swipe.intent = :drag }
-  @grip = Grip { control, handle_start, swipe }
+  @grip = Grip { control, handle_start, swipe: Swipe(event, is_upright: control == :opening) }
 }
 
-fn let_go(event: PointerEvent) {
-  if @grip?.swipe.pointer == event.id { @grip = none }
+// Lets go of the handle that this pointer is holding, if any, and gives its grip.
+fn let_go(event: PointerEvent) -> Grip? {
+  if @grip?.swipe.owns(event) == true { @grip.take() } else { none }
+}
+
+// A drawing that has handles in it. `on.pull` is told which control is being dragged, and where its
+// handle has got to, in the drawing's units.
+pub view Drawing(width: F64, height: F64, children: view(), on.pull: (Control, Point), ...svg) {
+  fn pull(held: Grip, event: PointerEvent) {
+    scale = width / event.width
+    Point { x, y } = held.swipe.travel(event)
+    point = Point { x: held.handle_start.x + x * scale, y: held.handle_start.y + y * scale }
+    on.pull((held.control, point))
+  }
+
+  fn follow(event: PointerEvent) {
+    if edit @grip is some(held) { held.swipe.follow(event) }
+    if @grip is some(held) and held.swipe.owns(event) and held.swipe.is_drag() { pull(held, event) }
+  }
+
+  fn drop(event: PointerEvent) {
+    if let_go(event) is some(held) and held.swipe.ends_as_nudge(event) { pull(held, event) }
+  }
+
+  <svg
+    viewBox="0 0 {width} {height}"
+    role="group"
+    on.pointermove={follow(event)}
+    on.pointerup={drop(event)}
+    ...
+  >
+    children()
+  </svg>
 }
 
 // Left and Right move a handle that way on the screen, where most values grow toward the left.
@@ -66,13 +70,15 @@ fn press(event: KeyEvent, control: Control) {
 // Something that a pointer can drag a control by. Its children have their origin at `x` and `y`.
 // It holds the page still during a drag, which `touch-action` can't do for a part of an SVG.
 pub view DragArea(control: Control, x: F64, y: F64, children: view(), ...g) {
+  // The empty `on.pointermove` has Stet capture the pointer, so that a drag goes on outside the
+  // drawing. The moves themselves bubble up to the Drawing.
   <g
     class="handle handle-{control.name}"
     transform="translate({x} {y})"
     on.pointerdown={take_hold(event, control, Point { x, y })}
     on.pointermove={}
-    on.pointercancel={let_go(event)}
-    on.touchmove={if @grip?.swipe.intent == :drag { event.prevent_default() }}
+    on.pointercancel={_ = let_go(event)}
+    on.touchmove={if @grip?.swipe.is_drag() == true { event.prevent_default() }}
     ...
   >
     children()

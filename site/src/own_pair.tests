@@ -2,7 +2,9 @@ import test_tabs { BrowserTab, css, open_blank_tab, open_tab, wait }
 import ./names { own, same_size }
 import ./reading { changes, distances, findings, number, numbers, settings, walk_figures }
 import ./sayings { Saying }
-import ./steps { say, set_distance, set_focal_length, set_focus, set_lens, set_limit, set_notch, set_sensor }
+import ./steps {
+  say, set_distance, set_focal_length, set_focus, set_lens, set_limit, set_notch, set_sensor,
+}
 
 with test_tabs
 

@@ -1,8 +1,9 @@
 // Draws the light from the three things, through the lens and onto the sensor.
 import ./bench { Control }
 import ./camera
-import ./handles { Handle, Knob }
-import ./rays { Point, axis, sensor_x }
+import ./handles { Drawing, Handle, Knob }
+import ./point { Point }
+import ./rays { axis, sensor_x }
 import ./scene { Thing }
 
 live lens = camera.current.lens
@@ -11,20 +12,18 @@ live opening = rays.opening_radius(@lens)
 
 const glass_radius = 100.0
 
-fn drag(to: (Control, Point)?) {
-  (control, point) = to else return
+fn drag(control: Control, point: Point) {
   camera.turn(control, rays.value_at(@lens, control, point))
 }
 
 pub view RayDiagram() {
-  <svg
+  <Drawing
     class="drawing"
     id="rays"
-    viewBox="0 0 {rays.width} {rays.height}"
-    role="group"
+    width={rays.width}
+    height={rays.height}
     aria-label="Rays through the lens"
-    on.pointermove={drag(handles.dragged(event, rays.width))}
-    on.pointerup={drag(handles.dropped(event, rays.width))}
+    on.pull={drag(value.0, value.1)}
   >
     <clipPath id="medallion"><circle r="18"/></clipPath>
     focus_x = rays.distance_x(@lens.focus)
@@ -42,7 +41,7 @@ pub view RayDiagram() {
     <Iris/>
     for thing in Thing.all.reversed() { <Source thing={thing}/> }
     for thing in Thing.all.reversed() { <Tag thing={thing}/> }
-  </svg>
+  </Drawing>
 }
 
 view Cone(thing: Thing) {

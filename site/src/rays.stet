@@ -2,6 +2,7 @@
 // every length is stretched or squeezed, but always in a way that keeps its order.
 import ./bench { Control }
 import ./optics { Lens, closest, farthest }
+import ./point { Point }
 import ./scene { Thing }
 import ./shot { Shot }
 
@@ -16,8 +17,6 @@ const opening_scale = 7.5
 const closest_x = 135.0
 const farthest_x = 26.0
 const exaggeration = 25.0
-
-pub data Point { x: F64, y: F64 }
 
 // The cone of light from one point of a thing.
 pub data Beam {
