@@ -10,7 +10,8 @@
   .picture figcaption { min-height: 3lh }
 }
 
-/* This fills even a tall window, so the page never has to scroll back when a shared pair closes. */
+/* This fills even a tall window, so the page never has to scroll back when a shared pair closes.
+   A second press relies on that. See `close` in shared_pair.stet. */
 .rest { min-height: 100vh }
 
 header { padding-top: 1.8rem }

@@ -4,11 +4,12 @@ import ./camera
 import ./controls { Controls }
 import ./essay { Essay }
 import ./garden { Garden }
-import ./own_pair { OwnPair, SharedPair }
+import ./own_pair { OwnPair }
 import ./photo { Photo }
 import ./quiz { Quiz }
 import ./ray_diagram { RayDiagram }
 import ./readouts { Readouts }
+import ./shared_pair { SharedPair }
 import ./swipe
 import ./words
 

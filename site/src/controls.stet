@@ -2,7 +2,7 @@
 import icons { Icon }
 import ./bench { Control }
 import ./camera
-import ./own_pair { KeepButtons }
+import ./keep_buttons { KeepButtons }
 import ./slider { Slider }
 
 const sliders: List<Control> = [:focus, :opening, :limit, :walk, :focal_length, :sensor]

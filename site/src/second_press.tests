@@ -1,4 +1,5 @@
-// Tests of pressing again where one of a shared pair's buttons was.
+// Tests of pressing again where one of a shared pair's buttons was. `close`, in shared_pair.stet,
+// says why that's harmless.
 import test_tabs { BoundingBox, BrowserTab, css, open_blank_tab, wait }
 import ./link
 import ./names { own, shared }
