@@ -10,6 +10,7 @@
   --line: #353955;
   --sharp: #a5e8a9;
   --handle: #f0d9a8;
+  --gold-line: #f0d9a866;
 }
 
 /* Each thing keeps its color in every drawing. */
@@ -22,6 +23,10 @@ main { max-width: 116rem; margin: 0 auto; padding: 0 clamp(0.75rem, 2vw, 2rem) 3
 figure { margin: 0 }
 figcaption { margin-top: 0.25rem; color: var(--muted-foreground); font-size: 0.75rem; line-height: 1.3 }
 h1, h2, h3 { font-family: var(--font-heading); font-weight: 500; letter-spacing: -0.01em }
+
+/* A button with a gold outline. */
+.gold { border: 1px solid var(--gold-line); background: var(--panel); color: var(--handle) }
+.gold:enabled:hover { border-color: var(--handle) }
 
 /* The paintings can't be `display: none`, or their gradients and clips would stop working. */
 .artwork { position: absolute; width: 0; height: 0 }

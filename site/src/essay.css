@@ -7,8 +7,8 @@ p { margin: 0; color: #d9dae6; font: 1.06rem/1.5 var(--font-heading) }
 p small { display: block; color: var(--muted-foreground); font: 0.8rem/1.4 var(--font-sans) }
 dfn { color: white; font-weight: 600 }
 .tries { display: flex; gap: 0.4rem }
-button { display: grid; flex: 1; gap: 0; height: auto; padding: 0.4rem 0.5rem; border: 1px solid #f0d9a866; background: var(--panel); color: var(--handle); line-height: 1.25 }
-button:hover { border-color: var(--handle); background: #282a44 }
+button { display: grid; flex: 1; gap: 0; height: auto; padding: 0.4rem 0.5rem; line-height: 1.25 }
+button:hover { background: #282a44 }
 button small { color: var(--muted-foreground); font-size: 0.75rem; font-weight: 400 }
 dl { display: block; margin: 0; font-size: 0.9rem }
 dl div { display: flex; justify-content: space-between; padding: 0.3rem 0; border-bottom: 1px dotted var(--line) }

@@ -150,4 +150,6 @@ view Walk() {
   </section>
 }
 
-view Try(lead: Str, text: Str, ...button) {<button ...><small>{lead}</small>" {text}"</button>}
+view Try(lead: Str, text: Str, ...button) {
+  <button class="gold" ...><small>{lead}</small>" {text}"</button>
+}

@@ -1,6 +1,4 @@
 .keeping { display: flex; flex-wrap: wrap; align-items: center; gap: 0.3rem 0.5rem; grid-column: 1 / -1 }
-.keeping > button { border: 1px solid #f0d9a866; background: var(--panel); color: var(--handle) }
-.keeping > button:hover { border-color: var(--handle) }
 .keeping p { min-height: 1lh; margin: 0 0 0 0.3rem; font-size: 0.85rem }
 .keeping span { color: var(--sharp); animation: arrive 0.5s }
 .keeping .link { font-size: inherit }

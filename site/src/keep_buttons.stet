@@ -17,7 +17,7 @@ pub view KeepButtons() {
 
   <div class="keeping">
     for letter in Letter.all {
-      <button class="small" on.click={keep(letter)}>"Keep as {letter.label}"</button>
+      <button class="gold small" on.click={keep(letter)}>"Keep as {letter.label}"</button>
     }
 
     // This isn't a toast, which would cover the controls that she needs for the next picture.

@@ -5,8 +5,7 @@ article { padding: clamp(0.75rem, 2vw, 1.3rem); background: var(--panel); border
 header { display: flex; flex-wrap: wrap; align-items: center; justify-content: space-between; gap: 0.7rem 2rem }
 h3 { margin: 0; font-size: clamp(1.25rem, 2.2vw, 1.65rem); font-style: italic }
 .choices { display: flex; gap: 0.4rem }
-.choices button { width: 5.5rem; border: 1px solid #f0d9a866; background: none; color: var(--handle) }
-.choices button:enabled:hover { border-color: var(--handle) }
+.choices button { width: 5.5rem; background: none }
 .choices button[aria-pressed="true"] { background: var(--handle); color: var(--night) }
 .verdict { margin: 0.5rem 0 0.8rem; font: 1.12rem/1.45 var(--font-heading) }
 article :global([role="tablist"]) { flex-wrap: wrap; row-gap: 0 }

@@ -54,6 +54,7 @@ view Card(saying: Saying) {
       <div class="choices" role="group" aria-label={saying.quote}>
         for choice in [true, false] {
           <button
+            class="gold"
             aria-pressed={@answer == choice}
             disabled={@answer == (not choice)}
             on.click={judge(saying, choice)}

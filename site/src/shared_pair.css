@@ -1,4 +1,4 @@
-.shared { border: 1px solid #f0d9a866 }
+.shared { border: 1px solid var(--gold-line) }
 .exits { display: flex; gap: 0.5rem; margin-left: auto }
 
 /* Its button stays at the top, where a top row would have it. */
