@@ -77,11 +77,14 @@ fn Bench.adjusted_in_place(self, control: Control, value: Int) -> Bench? {
   }
 
   if max(shot.viewpoint.tree, shot.lens.focus) > @camera_place { return none }
-  if shot == @shot { return self }
   match control {
     // These change Mabel's size or blur her, so they let go of the framing.
-    :focus | :sensor | :subject => Bench { ..self, shot, framing: none }
-    :limit if @scaling is not none => Bench { ..self, shot, scaling: Scaling.of(shot) }
+    :focus | :sensor | :subject if shot != @shot => Bench { ..self, shot, framing: none }
+    :limit if @scaling is not none and shot != @shot => Bench {
+      ..self,
+      shot,
+      scaling: Scaling.of(shot),
+    }
     else => Bench { ..self, shot }
   }
 }
