@@ -66,6 +66,25 @@ pub fn expect_one_framing(tab: BrowserTab, section: Str) {
 
 fn missing(tab: BrowserTab) -> List<Text> { tab.texts(css(".missing b")) }
 
+test "the example in README.md runs as it's shown" {
+  tab = open_tab("/")
+  for button in [
+    "Walk in to 1.5 m", "Keep as A", "Walk back to 6 m", "Keep as B", "See your pair",
+  ] {
+    tab.click(button)
+  }
+
+  expect tab.is_focused(css(own)) and changes(tab, own)[0] == "Focal length 50 mm 200 mm"
+  expect tab.texts(css("{own} .figures tr")) == [
+    "Figure A B Verdict",
+    "The tree's blur circle 690 µm 1,725 µm More in B",
+    "That circle against the picture's width 1.9% 4.8% More in B",
+    "How much tree a circle covers 10.0 cm 10.0 cm About the same",
+    "Depth of field 10.4 cm 10.3 cm About the same",
+    "The tree's height against Mabel's 36% 89% More in B",
+  ]
+}
+
 test "two lenses are compared from one spot" {
   tab = open_tab("/")
   keep_from_one_spot(tab)
