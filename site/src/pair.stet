@@ -2,7 +2,7 @@
 import extra/data_table
 import ./comparison { Setting }
 import ./figures { Figure, Verdict }
-import ./prediction as measure { Prediction }
+import ./prediction { Prediction }
 import ./photo { Photo }
 import ./sayings { Trial }
 import ./shot { Shot }
